@@ -1,0 +1,26 @@
+// Cuts a session's bytes into SMPP's protocol data units (PDUs), by their length prefixes.
+
+const header_size = 16
+
+// One PDU. `size` includes the header, so the next PDU starts that many bytes later.
+pub data Frame { size: Int, command: u32, status: u32, sequence: u32, body: [u8] }
+
+// SMPP has no marker between PDUs, so nothing after one of these faults can be found.
+pub table Fault | message: Str {
+  cut_short     | "the file ends inside this PDU"
+  bad_length    | "this PDU's length is less than a header's, so the rest of the file is lost"
+}
+
+// Reads the PDU at the start of `bytes`.
+pub fn first(bytes: [u8]) -> Frame {
+  claim if succeeds { header_size <= result.size <= bytes.size }
+  claim if succeeds { result.body == bytes[header_size..result.size] }
+
+  size = Int(bytes.be32(0) else fail Fault.cut_short)
+  if size < header_size { fail Fault.bad_length }
+  command = bytes.be32(4) else fail Fault.cut_short
+  status = bytes.be32(8) else fail Fault.cut_short
+  sequence = bytes.be32(12) else fail Fault.cut_short
+  body = bytes.slice(header_size, size) else fail Fault.cut_short
+  Frame { size, command, status, sequence, body }
+}
