@@ -8,3 +8,25 @@ pub fn pdu(command: u32, sequence: u32, body: [u8] = [], status: u32 = 0) -> Lis
 }
 
 pub fn enquire_link(sequence: u32) -> List<u8> { pdu(0x15, sequence) }
+
+pub fn parameter(tag: u16, value: [u8]) -> List<u8> {
+  concat([tag.be_bytes(), u16(value.size).be_bytes(), value])
+}
+
+// The body of a submit_sm or a deliver_sm.
+pub fn short_message(
+  source: Str,
+  destination: Str,
+  esm_class: u8,
+  text: [u8],
+  parameters: [u8] = [],
+) -> List<u8> {
+  var body = concat(["CMT", [0, 5, 0], source, [0, 1, 1], destination, [0, esm_class, 0, 0]])
+  body.extend(concat([[0], "000002000000000R", [0], [1, 0, 0, 0], [u8(text.size)]]))
+  concat([body, text, parameters])
+}
+
+// The body of a data_sm.
+pub fn data_message(source: Str, destination: Str, esm_class: u8, parameters: [u8]) -> List<u8> {
+  concat([[0, 1, 1], source, [0, 5, 0], destination, [0, esm_class, 0, 0], parameters])
+}
