@@ -1,0 +1,71 @@
+// Pairs replies with submissions by their sequence numbers. Each connection is a value of its own,
+// and sees no other's submissions, so a sequence number can't match across connections.
+import ./identifiers { Key }
+import ./submissions { Answer, Submission }
+
+// The submissions that await a reply under one sequence number. If a number is used again before
+// it's answered, a reply could be for either use, until each has had one.
+type Waiting { latest: Size, rival: Size?, replies_due: Int }
+
+pub type Connection {
+  pub readonly submissions: List<Submission> = [],
+  waiting: Map<u32, Waiting> = Map(),
+}
+  claim every sequence, entry in @waiting {
+    has_sequence(@submissions, entry.latest, sequence)
+      and if entry.rival is some(rival) { has_sequence(@submissions, rival, sequence) }
+  }
+
+spec fn has_sequence(submissions: [Submission], at: Int, sequence: u32) -> Bool {
+  0 <= at < submissions.size and submissions[at].sequence == sequence
+}
+
+pub fn Connection.new() -> Connection { Connection {} }
+
+pub fn Connection.awaits(self, sequence: u32) -> Bool { @waiting.has(sequence) }
+
+pub fn Connection.submit(edit self, take submission: Submission) {
+  claim @submissions.size == (old @submissions).size + 1
+
+  latest = @submissions.size
+  sequence = submission.sequence
+  @submissions.push(submission)
+  earlier = @waiting.get(sequence) else {
+    @waiting[sequence] = Waiting { latest, rival: none, replies_due: 1 }
+    return
+  }
+
+  @submissions[earlier.latest].answer = :contested
+  @submissions[latest].answer = :contested
+  @waiting[sequence] = Waiting {
+    latest,
+    rival: earlier.latest,
+    replies_due: earlier.replies_due + 1,
+  }
+}
+
+// Returns false if no submission awaits this reply.
+pub fn Connection.reply(edit self, sequence: u32, take answer: Answer, key: Key?) -> Bool {
+  claim result == (old self).awaits(sequence)
+  claim @submissions.size == (old @submissions).size
+
+  // A reply changes only submissions that have its sequence number.
+  claim every at, before in old @submissions {
+    if not result or before.sequence != sequence { @submissions[at] == before }
+  }
+
+  var entry = copy @waiting.get(sequence) else return false
+  if key is some(given) { @submissions[entry.latest].keys.push(given) }
+  if entry.rival is some(rival) {
+    // Both may have this identifier, so a receipt that quotes it will fit two submissions.
+    if key is some(given) { @submissions[rival].keys.push(given) }
+  } else {
+    @submissions[entry.latest].answer = answer
+  }
+
+  entry.replies_due -= 1
+  if entry.replies_due == 0 { @waiting.swap_remove(sequence) } else { @waiting[sequence] = entry }
+  true
+}
+
+pub fn Connection.close(take self) -> List<Submission> { take @submissions }

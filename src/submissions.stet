@@ -1,0 +1,23 @@
+// What's known about one submit_sm.
+import ./identifiers { Key }
+
+// Where a PDU is: which of the session files, and at which byte.
+pub data Place { file: Size, offset: Size }
+
+pub data Content { carrier: Int, sender: Text, recipient: Text, user_data: List<u8> }
+
+pub type Answer =
+  | unanswered
+  | accepted(id: Text)
+  | throttled
+  | rejected(status: u32)
+  | contested  // Another submission was waiting under the same sequence number.
+
+pub data Submission {
+  place: Place,
+  connection: Int,  // This is unique across all of the files.
+  sequence: u32,
+  content: Content?,  // This is none if the PDU's body is damaged.
+  answer: Answer = :unanswered,
+  keys: List<Key> = [],  // The carrier's identifier, or those that it may have if it's contested.
+}
