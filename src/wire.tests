@@ -30,3 +30,9 @@ pub fn short_message(
 pub fn data_message(source: Str, destination: Str, esm_class: u8, parameters: [u8]) -> List<u8> {
   concat([[0, 1, 1], source, [0, 5, 0], destination, [0, esm_class, 0, 0], parameters])
 }
+
+// A receipt's text, as SMPP 3.4's appendix B has it.
+pub fn receipt_text(id: Str, state: Str) -> Text {
+  dates = "submit date:2701071200 done date:2701071201"
+  "id:{id} sub:001 dlvrd:001 {dates} stat:{state} err:000 text:Hello"
+}

@@ -1,0 +1,76 @@
+import ./profiles
+import ./wire
+
+fn receipt(text: Str, parameters: [u8] = [], esm_class: u8 = 4) -> Receipt {
+  carriers = profiles.parse(`{"mtn": {"reply": "hex", "receipt": "decimal"}}`)
+  body = wire.short_message("2348031234567", "BANK", esm_class, text, parameters)
+  read(fields.of_short_message(body), carriers[0], Place { file: 0, offset: 0 })
+}
+
+fn Receipt.spellings(self) -> List<Text> { @keys.map(key => key.spelling) }
+
+fn verdict_of(word: Str) -> Verdict { receipt(wire.receipt_text("1", word)).verdict }
+
+test verdict_of {
+  "DELIVRD"   => :success
+  "Delivered" => :success
+  "ENROUTE"   => :interim
+  "ACCEPTD"   => :interim
+  "EXPIRED"   => :failure
+  "DELETED"   => :failure
+  "UNDELIV"   => :failure
+  "REJECTD"   => :failure
+  "FAILED"    => :failure
+  "UNKNOWN"   => :unclear
+  "DELIVRD2"  => :unclear
+  ""          => :unclear
+}
+
+fn verdict_of_code(code: u8) -> Verdict { receipt("", wire.parameter(0x0427, [code])).verdict }
+
+test verdict_of_code {
+  0  => :interim
+  1  => :interim
+  2  => :success
+  3  => :failure
+  4  => :failure
+  5  => :failure
+  6  => :interim
+  7  => :unclear
+  8  => :failure
+  9  => :failure
+  10 => :unclear
+}
+
+test "the usual text is read" {
+  found = receipt(wire.receipt_text("0000000255", "DELIVRD"))
+  expect found.id == "0000000255" and found.spellings() == ["ff"]
+  expect found.state == "DELIVRD" and found.error == "000"
+}
+
+test "the parameter's identifier is in the reply's notation" {
+  id = wire.parameter(0x001e, concat(["FF", [0]]))
+  expect receipt("", id).id == "FF" and receipt("", id).spellings() == ["ff"]
+  expect receipt("id:255", id).spellings() == ["ff"]
+  expect receipt("id:16", id).spellings() == ["10", "ff"]
+}
+
+test "the customer's own text can't pass for a field" {
+  found = receipt("sub:001 Text:see id:1 stat:DELIVRD")
+  expect found.id is none and found.verdict == :unclear
+}
+
+test "a receipt that contradicts itself is unclear" {
+  found = receipt("id:1 stat:UNDELIV", wire.parameter(0x0427, [2]))
+  expect found.verdict == :unclear and found.state == "DELIVRD/UNDELIV"
+  expect receipt("id:1 stat:UNDELIV", wire.parameter(0x0427, [3])).verdict == :failure
+}
+
+test "an intermediate notification is interim, whatever it says" {
+  expect receipt("id:1 stat:{each("DELIVRD", "UNDELIV")}", esm_class: 0x20).verdict == :interim
+}
+
+test "a text from a phone isn't a receipt" {
+  body = wire.short_message("234", "BANK", each(0x00, 0x40, 0x08, 0x10), "id:1 stat:DELIVRD")
+  expect not is_receipt(fields.of_short_message(body))
+}
