@@ -3,15 +3,15 @@
 import ./identifiers { Key }
 import ./submissions { Answer, Submission }
 
-// The submissions that await a reply under one sequence number. If a number is used again before
-// it's answered, a reply could be for either use, until each has had one.
-type Waiting { latest: Size, rival: Size?, replies_due: Int }
+// The latest submission under one sequence number. If the number was used again before it was
+// answered, `rival` is the use before, and a reply could be for either until each has had one.
+type Usage { latest: Size, rival: Size?, replies_due: Int }
 
 pub type Connection {
   pub readonly submissions: List<Submission> = [],
-  waiting: Map<u32, Waiting> = Map(),
+  numbers: Map<u32, Usage> = Map(),
 }
-  claim every sequence, entry in @waiting {
+  claim every sequence, entry in @numbers {
     has_sequence(@submissions, entry.latest, sequence)
       and if entry.rival is some(rival) { has_sequence(@submissions, rival, sequence) }
   }
@@ -22,7 +22,14 @@ spec fn has_sequence(submissions: [Submission], at: Int, sequence: u32) -> Bool 
 
 pub fn Connection.new() -> Connection { Connection {} }
 
-pub fn Connection.awaits(self, sequence: u32) -> Bool { @waiting.has(sequence) }
+pub fn Connection.awaits(self, sequence: u32) -> Bool {
+  @numbers.get(sequence) is some(entry) and entry.replies_due > 0
+}
+
+// Says whether a reply with this number and identifier has been seen already.
+pub fn Connection.was_given(self, sequence: u32, key: Key) -> Bool {
+  @numbers.get(sequence) is some(entry) and @submissions[entry.latest].keys.has(key)
+}
 
 pub fn Connection.submit(edit self, take submission: Submission) {
   claim @submissions.size == (old @submissions).size + 1
@@ -30,18 +37,15 @@ pub fn Connection.submit(edit self, take submission: Submission) {
   latest = @submissions.size
   sequence = submission.sequence
   @submissions.push(submission)
-  earlier = @waiting.get(sequence) else {
-    @waiting[sequence] = Waiting { latest, rival: none, replies_due: 1 }
+  if not @awaits(sequence) {
+    @numbers[sequence] = Usage { latest, rival: none, replies_due: 1 }
     return
   }
 
+  earlier = @numbers[sequence]
   @submissions[earlier.latest].answer = :contested
   @submissions[latest].answer = :contested
-  @waiting[sequence] = Waiting {
-    latest,
-    rival: earlier.latest,
-    replies_due: earlier.replies_due + 1,
-  }
+  @numbers[sequence] = Usage { latest, rival: earlier.latest, replies_due: earlier.replies_due + 1 }
 }
 
 // Returns false if no submission awaits this reply.
@@ -54,7 +58,8 @@ pub fn Connection.reply(edit self, sequence: u32, take answer: Answer, key: Key?
     if not result or before.sequence != sequence { @submissions[at] == before }
   }
 
-  var entry = copy @waiting.get(sequence) else return false
+  if not @awaits(sequence) { return false }
+  edit entry = @numbers[sequence]
   if key is some(given) { @submissions[entry.latest].keys.push(given) }
   if entry.rival is some(rival) {
     // Both may have this identifier, so a receipt that quotes it will fit two submissions.
@@ -64,7 +69,6 @@ pub fn Connection.reply(edit self, sequence: u32, take answer: Answer, key: Key?
   }
 
   entry.replies_due -= 1
-  if entry.replies_due == 0 { @waiting.swap_remove(sequence) } else { @waiting[sequence] = entry }
   true
 }
 

@@ -16,7 +16,7 @@ Profile is Json
 
 fn can_agree(a: Notation, b: Notation) -> Bool { (a is :text) == (b is :text) }
 
-pub type Carrier { pub readonly name: Text, number: Int, profile: Profile }
+pub type Carrier { pub readonly name: Text, pub readonly number: Int, profile: Profile }
 
 // Reads a JSON object that has a profile under each carrier's name.
 pub fn parse(source: [u8]) -> List<Carrier> {

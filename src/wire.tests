@@ -36,3 +36,22 @@ pub fn receipt_text(id: Str, state: Str) -> Text {
   dates = "submit date:2701071200 done date:2701071201"
   "id:{id} sub:001 dlvrd:001 {dates} stat:{state} err:000 text:Hello"
 }
+
+pub const phone = "2348031234567"
+
+pub fn bind() -> List<u8> {
+  pdu(9, 1, concat(["login", [0], "secret", [0, 0, 0x34, 0, 0, 0]]))
+}
+
+pub fn submit(sequence: u32, text: Str = "Hello", to: Str = phone) -> List<u8> {
+  pdu(4, sequence, short_message("BANK", to, 0, text))
+}
+
+pub fn accept(sequence: u32, id: Str) -> List<u8> { pdu(0x8000_0004, sequence, concat([id, [0]])) }
+pub fn throttle(sequence: u32) -> List<u8> { pdu(0x8000_0004, sequence, status: 0x58) }
+pub fn reject(sequence: u32) -> List<u8> { pdu(0x8000_0004, sequence, status: 0x0b) }
+
+// A receipt and our reply to it.
+pub fn receipt(id: Str, state: Str = "DELIVRD") -> List<u8> {
+  pdu(5, 1, short_message(phone, "BANK", 4, receipt_text(id, state))) + pdu(0x8000_0005, 1, [0])
+}

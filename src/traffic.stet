@@ -1,0 +1,197 @@
+// Reads session files, and gathers the submissions, replies and receipts that are in them.
+import ./connection { Connection }
+import ./fields { Fields, latin1 }
+import ./frames { Frame }
+import ./profiles { Carrier }
+import ./receipts { Receipt }
+import ./submissions { Answer, Content, Place, Submission }
+
+const throttled_status = 0x58  // ESME_RTHROTTLED
+
+type Command =
+  | bind
+  | unbind_reply
+  | submit
+  | submit_reply
+  | submit_multi
+  | deliver
+  | data_message
+  | delivery_reply
+  | generic_nack
+  | irrelevant
+  | unknown
+
+table command_of(id: u32) -> Command {
+  0x01 or 0x02 or 0x09       => :bind
+  0x04                       => :submit
+  0x05                       => :deliver
+  0x21                       => :submit_multi
+  0x0103                     => :data_message
+  0x8000_0000                => :generic_nack
+  0x8000_0004                => :submit_reply
+  0x8000_0005 or 0x8000_0103 => :delivery_reply
+  0x8000_0006                => :unbind_reply
+  0x03 or 0x06..=0x08 or 0x0b or 0x15 or 0x0102 => :irrelevant
+  0x8000_0001..=0x8000_0003 or 0x8000_0007..=0x8000_0009 => :irrelevant
+  0x8000_0015 or 0x8000_0021 => :irrelevant
+  0x0001_0200..=0x0001_02ff or 0x8001_0200..=0x8001_02ff => :irrelevant  // These are for vendors.
+  else                       => :unknown
+}
+
+pub data File { name: Text, carrier: Text }
+pub data StrayReply { place: Place, sequence: u32, answer: Answer }
+pub data Problem { place: Place, message: Text }
+
+pub data Traffic {
+  files: List<File> = [],
+  submissions: List<Submission> = [],  // Those of one connection are together, and in order.
+  receipts: List<Receipt> = [],
+  stray_replies: List<StrayReply> = [],
+  problems: List<Problem> = [],
+  closed_connections: Int = 0,
+}
+
+// The connection that's being read. The carrier numbers its own requests, apart from ours.
+type Session { connection: Connection = Connection(), carrier_requests: Set<u32> = Set() }
+
+pub fn Traffic.add_file(edit self, name: Str, carrier: Carrier, bytes: [u8]) {
+  file = @files.size
+  @files.push(File { name, carrier: carrier.name })
+  var session = Session {}, offset = 0
+  while offset < bytes.size {
+    place = Place { file, offset }
+    frame = frames.first(bytes[offset..]) catch fault {
+      @note(place, fault.message)
+      break
+    }
+
+    @add_frame(edit session, carrier, place, frame) catch _ {
+      @note(place, "this PDU ends inside one of its fields")
+    }
+
+    offset += frame.size
+  }
+
+  @close(edit session)
+}
+
+fn Traffic.add_frame(
+  edit self,
+  edit session: Session,
+  carrier: Carrier,
+  place: Place,
+  frame: Frame,
+) {
+  match command_of(frame.command) {
+    // A file may go on after a reconnection, where the sequence numbers start again.
+    :bind | :unbind_reply => @close(edit session)
+    :submit => @add_submission(edit session, carrier, place, frame)
+    :submit_reply => @add_reply(edit session, carrier, place, frame.sequence, answer_in(frame))
+    :generic_nack => {
+      // Either side may send this, so it only refuses a submission if it can't be our own.
+      if not session.carrier_requests.swap_remove(frame.sequence) {
+        @add_reply(edit session, carrier, place, frame.sequence, refusal(frame.status))
+      }
+    }
+    :deliver => {
+      session.carrier_requests.add(frame.sequence)
+      message = fields.of_short_message(frame.body)
+      if receipts.is_receipt(message) { @receipts.push(receipts.read(message, carrier, place)) }
+    }
+    :data_message => {
+      message = fields.of_data_message(frame.body)
+      if receipts.is_receipt(message) {
+        session.carrier_requests.add(frame.sequence)
+        @receipts.push(receipts.read(message, carrier, place))
+      } else {
+        @note(place, "a text in a data_sm isn't followed")
+      }
+    }
+    :delivery_reply => _ = session.carrier_requests.swap_remove(frame.sequence)
+    :submit_multi => @note(place, "a text in a submit_multi isn't followed")
+    :irrelevant => {}
+    :unknown => @note(place, "0x{Int(frame.command).hex(8)} isn't an SMPP 3.4 command")
+  }
+}
+
+// A damaged submission still takes its reply, and the identifier in it.
+fn Traffic.add_submission(
+  edit self,
+  edit session: Session,
+  carrier: Carrier,
+  place: Place,
+  frame: Frame,
+) {
+  content: Content? = content_of(fields.of_short_message(frame.body), carrier) catch _ {
+    @note(place, "this submit_sm ends inside one of its fields")
+    none
+  }
+
+  session.connection.submit(Submission {
+    place,
+    connection: @closed_connections,
+    sequence: frame.sequence,
+    content,
+  })
+}
+
+fn content_of(message: Fields, carrier: Carrier) -> Content {
+  Content {
+    carrier: carrier.number,
+    sender: latin1(message.source),
+    recipient: latin1(message.destination),
+    user_data: message.user_data,
+  }
+}
+
+fn answer_in(reply: Frame) -> Answer {
+  if reply.status == 0 {
+    :accepted(latin1(reply.body.cut(0).0.trim()))
+  } else {
+    refusal(reply.status)
+  }
+}
+
+fn refusal(status: u32) -> Answer {
+  if status == throttled_status { :throttled } else { :rejected(status) }
+}
+
+fn Traffic.add_reply(
+  edit self,
+  edit session: Session,
+  carrier: Carrier,
+  place: Place,
+  sequence: u32,
+  answer: Answer,
+) {
+  key = if answer is :accepted(id) { carrier.reply_key(id) } else { none }
+  if answer is :accepted(_) and key is none {
+    @note(place, "this reply's identifier isn't in the notation that the profile gives")
+  }
+
+  if session.connection.reply(sequence, answer, key) { return }
+  @stray_replies.push(StrayReply { place, sequence, answer })
+
+  // The reply shows that a submission from before the capture has this identifier, so a receipt
+  // that quotes it mustn't be credited to another.
+  if key is some(given) and not session.connection.was_given(sequence, given) {
+    @submissions.push(Submission {
+      place,
+      connection: @closed_connections,
+      sequence,
+      content: none,
+      answer,
+      keys: [given],
+    })
+  }
+}
+
+fn Traffic.close(edit self, edit session: Session) {
+  ended = replace(edit session, Session {})
+  @submissions.append(ended.connection.close())
+  @closed_connections += 1
+}
+
+fn Traffic.note(edit self, place: Place, message: Str) {
+  @problems.push(Problem { place, message })
+}

@@ -1,0 +1,71 @@
+import ./samples { of_files, of_pdus }
+import ./wire { accept, bind, pdu, receipt, reject, submit, throttle }
+
+fn Traffic.answers(self) -> List<Answer> {
+  @submissions.filter(each => each.content is not none).map(each => each.answer)
+}
+
+test "each kind of reply reaches its submission" {
+  seen = of_pdus([
+    bind(),
+    submit(2),
+    submit(3),
+    submit(4),
+    submit(5),
+    wire.enquire_link(6),
+    reject(4),
+    accept(2, "77"),
+    throttle(3),
+    receipt("77"),
+  ])
+  expect seen.answers() == [:accepted("77"), :throttled, :rejected(0x0b), :unanswered]
+  expect seen.receipts.size == 1 and seen.problems == [] and seen.stray_replies == []
+}
+
+test "a reply never answers a submission on another connection" {
+  seen = each(
+    of_files([submit(2), accept(2, "77")]),
+    of_pdus([submit(2), bind(), accept(2, "77")]),
+    of_pdus([submit(2), pdu(6, 3), pdu(0x8000_0006, 3), accept(2, "77")]),
+  )
+  expect seen.answers() == [:unanswered]
+  expect seen.stray_replies.map(reply => reply.answer) == [:accepted("77")]
+}
+
+test "a stray reply holds its identifier, unless it's a repeat" {
+  expect of_pdus([submit(2), accept(2, "77"), accept(9, "77")]).submissions.size == 2
+  expect of_pdus([submit(2), accept(2, "77"), accept(2, "77")]).submissions.size == 1
+}
+
+test "a generic_nack refuses a submission, unless it could be ours" {
+  nack = pdu(0x8000_0000, 1, status: 0x58)
+  delivery = pdu(5, 1, wire.short_message("234", "BANK", 0, "STOP"))
+  expect of_pdus([submit(1), nack]).answers() == [:throttled]
+  expect of_pdus([submit(1), receipt("5"), nack]).answers() == [:throttled]
+  expect of_pdus([submit(1), delivery, nack, accept(1, "77")]).answers() == [:accepted("77")]
+}
+
+test "a receipt may come in a data_sm" {
+  body = wire.data_message("234", "BANK", 4, wire.parameter(0x001e, "77"))
+  expect of_pdus([pdu(0x0103, 1, body)]).receipts.map(each => each.id) == ["77"]
+}
+
+test "a PDU that can't be followed is noted, and reading goes on" {
+  odd = each(
+    pdu(4, 9, "short"),
+    pdu(5, 9, "short"),
+    pdu(0x21, 9),
+    pdu(0x99, 9),
+    pdu(0x0103, 9, wire.data_message("BANK", "234", 0, [])),
+    accept(9, "7f"),
+  )
+  seen = of_pdus([submit(2), odd, accept(2, "77")])
+  expect seen.problems.map(problem => problem.place.offset) == [submit(2).size]
+  expect seen.answers() == [:accepted("77")]
+}
+
+test "what comes before a cut is kept" {
+  seen = of_pdus([submit(2), accept(2, "77"), submit(3)[..20]])
+  expect seen.answers() == [:accepted("77")]
+  expect seen.problems.map(problem => problem.message) == ["the file ends inside this PDU"]
+}
