@@ -1,0 +1,30 @@
+import ./samples { of_files, of_pdus }
+import ./traffic { Traffic }
+import ./wire { accept, receipt, submit }
+
+fn fits_in(seen: Traffic) -> List<Fit> { fit_receipts(seen.submissions, seen.receipts) }
+
+test "a receipt may come on another connection, or before its reply" {
+  expect fits_in(of_files([receipt("007"), submit(2) + accept(2, "7")])) == [:only(0)]
+  expect fits_in(of_pdus([submit(2), receipt("7"), accept(2, "7")])) == [:only(0)]
+}
+
+test "a receipt quotes the identifier, and not the sequence number" {
+  expect fits_in(of_pdus([submit(2), accept(2, "7"), receipt("2")])) == [:nothing]
+}
+
+test "an identifier that's given twice fits both, even if the receipt came between them" {
+  seen = of_pdus([submit(2), accept(2, "7"), receipt("7"), submit(3), accept(3, "07")])
+  expect fits_in(seen) == [:several(0, 1)]
+}
+
+test "a reply to a contested sequence number fits both submissions" {
+  seen = of_pdus([submit(2, "a"), submit(2, "b"), accept(2, "7"), receipt("7")])
+  expect fits_in(seen) == [:several(0, 1)]
+}
+
+test "a receipt whose text and parameter name different submissions fits both" {
+  body = wire.short_message("234", "BANK", 4, "id:7 stat:DELIVRD", wire.parameter(0x001e, "8"))
+  seen = of_pdus([submit(2), accept(2, "7"), submit(3), accept(3, "8"), wire.pdu(5, 1, body)])
+  expect fits_in(seen) == [:several(0, 1)]
+}
