@@ -12,11 +12,15 @@ pub spec fn fits(submissions: [Submission], at: Int, keys: [Key]) -> Bool {
   0 <= at < submissions.size and any key in keys { submissions[at].keys.has(key) }
 }
 
+pub spec fn fits_alone(submissions: [Submission], one: Int, keys: [Key]) -> Bool {
+  fits(submissions, one, keys)
+    and every at in 0..submissions.size { at == one or not fits(submissions, at, keys) }
+}
+
 pub spec fn is_right(fit: Fit, submissions: [Submission], keys: [Key]) -> Bool {
   match fit {
     :nothing => every at in 0..submissions.size { not fits(submissions, at, keys) }
-    :only(one) => fits(submissions, one, keys)
-      and every at in 0..submissions.size { at == one or not fits(submissions, at, keys) }
+    :only(one) => fits_alone(submissions, one, keys)
     :several(a, b) => a != b and fits(submissions, a, keys) and fits(submissions, b, keys)
   }
 }

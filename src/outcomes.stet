@@ -1,0 +1,109 @@
+// Works out what became of each submission, from its reply and the receipts that fit it alone.
+import ./identifiers { Key }
+import ./matching { Fit }
+import ./receipts { Receipt, Verdict }
+import ./submissions { Answer, Submission }
+
+pub type Outcome =
+  | delivered
+  | failed
+  | conflicting  // One final receipt says that it arrived, and another that it didn't.
+  | unknown      // A receipt has a state that means neither.
+  | ambiguous    // Its reply, or a receipt for it, fits another submission too.
+  | unusable_id  // No receipt can fit it, since its identifier isn't in the profile's notation.
+  | pending
+  | unanswered
+  | rejected
+  | throttled
+
+pub type Ledger {
+  pub readonly fits: List<Fit>,             // There's one for each receipt.
+  pub readonly credited: List<List<Size>>,  // These are the receipts of each submission.
+  pub readonly outcomes: List<Outcome>,     // There's one for each submission.
+}
+
+// Some receipt with this verdict fits the submission at `at`, and no other.
+pub spec fn is_told(
+  submissions: [Submission],
+  receipts: [Receipt],
+  at: Int,
+  verdict: Verdict,
+) -> Bool {
+  any receipt in receipts {
+    receipt.verdict == verdict and matching.fits_alone(submissions, at, receipt.keys)
+  }
+}
+
+pub fn settle(submissions: [Submission], receipts: [Receipt]) -> Ledger {
+  claim result.outcomes.size == submissions.size
+
+  // These depend only on the final receipts, so no interim one, and no order, can change them.
+  claim every at, outcome in result.outcomes {
+    spec arrived = is_told(submissions, receipts, at, :success)
+    spec failed = is_told(submissions, receipts, at, :failure)
+    (outcome == :delivered) == (arrived and not failed)
+      and (outcome == :failed) == (failed and not arrived)
+      and (outcome == :conflicting) == (arrived and failed)
+      and (outcome == :unknown)
+        == (is_told(submissions, receipts, at, :unclear) and not arrived and not failed)
+  }
+
+  fits = matching.fit_receipts(submissions, receipts)
+  credited = credit(fits, submissions.size)
+  disputed = disputed_keys(fits, receipts)
+  var outcomes = List<Outcome>()
+  for at, submission in submissions {
+    outcomes.push(final_outcome(receipts, credited[at]) else open_outcome(submission, disputed))
+  }
+
+  Ledger { fits, credited, outcomes }
+}
+
+fn credit(fits: [Fit], submission_count: Size) -> List<List<Size>> {
+  claim result.size == submission_count
+  claim every at, own in result {
+    every receipt: Size {
+      own.has(receipt) == (receipt < fits.size and fits[receipt] == :only(at))
+    }
+  }
+
+  var credited = List.filled(submission_count, List<Size>())
+  for receipt, fit in fits {
+    if fit is :only(at) { credited[at].push(receipt) }
+  }
+
+  credited
+}
+
+fn disputed_keys(fits: [Fit], receipts: [Receipt]) -> Set<Key> {
+  var disputed = Set<Key>()
+  for at, fit in fits {
+    if fit is :several(_, _) { disputed.extend(receipts[at].keys) }
+  }
+
+  disputed
+}
+
+// Returns none if all of the submission's own receipts are interim.
+fn final_outcome(receipts: [Receipt], own: [Size]) -> Outcome? {
+  arrived = own.any(at => receipts[at].verdict == :success)
+  failed = own.any(at => receipts[at].verdict == :failure)
+  if arrived {
+    return if failed { :conflicting } else { :delivered }
+  }
+
+  if failed { return :failed }
+  if own.any(at => receipts[at].verdict == :unclear) { :unknown } else { none }
+}
+
+fn open_outcome(submission: Submission, disputed: Set<Key>) -> Outcome {
+  match submission.answer {
+    :unanswered => :unanswered
+    :throttled => :throttled
+    :rejected(_) => :rejected
+    :contested => :ambiguous
+    :accepted(_) if submission.keys.is_empty() => :unusable_id
+    :accepted(_) if submission.keys.any(key => disputed.has(key)) => :ambiguous
+    :accepted(_) => :pending
+  }
+}
