@@ -1,10 +1,11 @@
 // What's known about one submit_sm.
 import ./identifiers { Key }
+import ./parts { Part }
 
 // Where a PDU is: which of the session files, and at which byte.
 pub data Place { file: Size, offset: Size }
 
-pub data Content { carrier: Int, sender: Text, recipient: Text, user_data: List<u8> }
+pub data Content { carrier: Int, sender: Text, recipient: Text, part: Part?, user_data: List<u8> }
 
 pub type Answer =
   | unanswered
@@ -20,4 +21,13 @@ pub data Submission {
   content: Content?,  // This is none if the body is damaged, or only the reply was captured.
   answer: Answer = :unanswered,
   keys: List<Key> = [],  // The carrier's identifier, or those that it may have if it's contested.
+}
+
+// A text that isn't multipart is segment 1 of 1.
+pub fn Submission.segment(self) -> u8 {
+  if @content is some(content) and content.part is some(part) { part.number } else { 1 }
+}
+
+pub fn Submission.segment_count(self) -> u8 {
+  if @content is some(content) and content.part is some(part) { part.total } else { 1 }
 }

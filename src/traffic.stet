@@ -1,7 +1,9 @@
 // Reads session files, and gathers the submissions, replies and receipts that are in them.
+import cursor
 import ./connection { Connection }
 import ./fields { Fields, latin1 }
 import ./frames { Frame }
+import ./parts { InvalidPart }
 import ./profiles { Carrier }
 import ./receipts { Receipt }
 import ./submissions { Answer, Content, Place, Submission }
@@ -122,8 +124,12 @@ fn Traffic.add_submission(
   place: Place,
   frame: Frame,
 ) {
-  content: Content? = content_of(fields.of_short_message(frame.body), carrier) catch _ {
-    @note(place, "this submit_sm ends inside one of its fields")
+  content: Content? = content_of(fields.of_short_message(frame.body), carrier) catch e {
+    @note(place, match e {
+      cursor.Error(_) => "this submit_sm ends inside one of its fields"
+      InvalidPart(_) => "this submit_sm's segment numbers make no sense"
+    })
+
     none
   }
 
@@ -140,6 +146,7 @@ fn content_of(message: Fields, carrier: Carrier) -> Content {
     carrier: carrier.number,
     sender: latin1(message.source),
     recipient: latin1(message.destination),
+    part: parts.of(message),
     user_data: message.user_data,
   }
 }

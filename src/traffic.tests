@@ -53,6 +53,7 @@ test "a receipt may come in a data_sm" {
 test "a PDU that can't be followed is noted, and reading goes on" {
   odd = each(
     pdu(4, 9, "short"),
+    wire.segment(9, 3, 2),
     pdu(5, 9, "short"),
     pdu(0x21, 9),
     pdu(0x99, 9),

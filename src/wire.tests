@@ -47,6 +47,20 @@ pub fn submit(sequence: u32, text: Str = "Hello", to: Str = phone) -> List<u8> {
   pdu(4, sequence, short_message("BANK", to, 0, text))
 }
 
+pub fn segment(
+  sequence: u32,
+  number: u8,
+  total: u8,
+  text: Str = "Hello",
+  reference: u8 = 9,
+  to: Str = phone,
+) -> List<u8> {
+  pdu(4, sequence, short_message("BANK", to, 0x40, concat([
+    [5, 0, 3, reference, total, number],
+    text,
+  ])))
+}
+
 pub fn accept(sequence: u32, id: Str) -> List<u8> { pdu(0x8000_0004, sequence, concat([id, [0]])) }
 pub fn throttle(sequence: u32) -> List<u8> { pdu(0x8000_0004, sequence, status: 0x58) }
 pub fn reject(sequence: u32) -> List<u8> { pdu(0x8000_0004, sequence, status: 0x0b) }
