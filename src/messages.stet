@@ -1,0 +1,104 @@
+// Gives each text its status, from the outcomes of its segments.
+import ./grouping { Group }
+import ./outcomes { Ledger, Outcome }
+import ./receipts { Receipt }
+import ./submissions { Submission }
+
+// A segment that was sent more than once has the status with the most `hope`, since one arrival is
+// enough. A text has the status of its segment with the most `weight`.
+pub table Status | hope: Int | weight: Int {
+  delivered      | 4         | 0
+  pending        | 3         | 1
+  incomplete     | 0         | 2
+  unresolved     | 2         | 3
+  failed         | 1         | 4
+}
+
+table status_after(outcome: Outcome) -> Status {
+  :delivered           => :delivered
+  :pending             => :pending
+  :failed or :rejected => :failed
+  :conflicting or :unknown or :ambiguous or :unusable_id or :unanswered => :unresolved
+  :throttled           => :incomplete
+}
+
+pub data Message { group: Group, segment_count: u8, status: Status }
+pub data Findings { ledger: Ledger, messages: List<Message> }
+
+spec fn is_confirmed(submissions: [Submission], receipts: [Receipt], group: Group) -> Bool {
+  every part in group.attempts {
+    part < submissions.size and every number in 1..=submissions[part].segment_count() {
+      any at in group.attempts {
+        outcomes.is_told(submissions, receipts, at, :success)
+          and submissions[at].segment() == number
+      }
+    }
+  }
+}
+
+pub fn follow(submissions: [Submission], receipts: [Receipt]) -> Findings {
+  // Nobody is told that a text arrived unless each segment that any part of it announces has a
+  // successful receipt, which fits that segment and no other submission.
+  claim every message in result.messages {
+    if message.status == :delivered { is_confirmed(submissions, receipts, message.group) }
+  }
+
+  ledger = outcomes.settle(submissions, receipts)
+  messages = grouping.group(submissions).map(group => judge(submissions, ledger.outcomes, group))
+  Findings { ledger, messages }
+}
+
+spec fn has_arrived(
+  submissions: [Submission],
+  settled: [Outcome],
+  group: Group,
+  number: Int,
+) -> Bool {
+  any at in group.attempts {
+    submissions.get(at)?.segment() == number and settled.get(at) == :delivered
+  }
+}
+
+fn judge(submissions: [Submission], settled: [Outcome], group: Group) -> Message {
+  claim result.group == group
+  claim every at in group.attempts {
+    at < submissions.size and submissions[at].segment_count() <= result.segment_count
+  }
+
+  claim (result.status == :delivered)
+    == (not group.is_tangled and every number in 1..=result.segment_count {
+      has_arrived(submissions, settled, group, number)
+    })
+
+  var segment_count: u8 = 1
+  for at in group.attempts {
+    segment_count = max(segment_count, submissions[at].segment_count())
+  }
+
+  if group.is_tangled { return Message { group, segment_count, status: :unresolved } }
+
+  var status = Status.delivered
+  for number in 1..Int(segment_count) + 1 {
+    segment = segment_status(submissions, settled, group, number)
+    if segment.weight > status.weight { status = segment }
+  }
+
+  Message { group, segment_count, status }
+}
+
+fn segment_status(
+  submissions: [Submission],
+  settled: [Outcome],
+  group: Group,
+  number: Int,
+) -> Status {
+  claim (result == :delivered) == has_arrived(submissions, settled, group, number)
+
+  var best = Status.incomplete
+  for at in group.attempts {
+    status = status_after(settled[at])
+    if submissions[at].segment() == number and status.hope > best.hope { best = status }
+  }
+
+  best
+}

@@ -1,0 +1,65 @@
+import ./samples { of_pdus }
+import ./wire { accept, receipt, reject, segment, submit, throttle }
+
+fn statuses(pdus: [List<u8>]) -> List<Status> {
+  seen = of_pdus(pdus)
+  follow(seen.submissions, seen.receipts).messages.map(message => message.status)
+}
+
+// Each word of `fates` says what happens to one segment of a text.
+fn multipart(fates: Str) -> List<Status> {
+  var pdus = List<List<u8>>()
+  for at, fate in fates.words().list() {
+    if fate == "unsent" { continue }
+    number = u8(at + 1)
+    pdus.push(segment(number, number, u8(fates.words().count())))
+    pdus.push(match fate {
+      "throttled" => throttle(number)
+      "rejected" => reject(number)
+      "unanswered" => []
+      else => accept(number, "{number}") + receipt("{number}", fate)
+    })
+  }
+
+  statuses(pdus)
+}
+
+test multipart {
+  "DELIVRD DELIVRD DELIVRD"    => [:delivered]
+  "DELIVRD ENROUTE DELIVRD"    => [:pending]
+  "DELIVRD DELIVRD unsent"     => [:incomplete]
+  "throttled ENROUTE DELIVRD"  => [:incomplete]
+  "DELIVRD unanswered unsent"  => [:unresolved]
+  "DELIVRD UNKNOWN DELIVRD"    => [:unresolved]
+  "DELIVRD DELIVRD EXPIRED"    => [:failed]
+  "UNKNOWN rejected unsent"    => [:failed]
+  "throttled throttled unsent" => []
+}
+
+test "two receipts for one segment don't stand in for another's" {
+  first = segment(1, 1, 2) + accept(1, "1") + receipt("1")
+  expect statuses([first, receipt("1"), segment(2, 2, 2), accept(2, "2")]) == [:pending]
+  expect statuses([first, segment(2, 1, 2), accept(2, "2"), receipt("2")]) == [:incomplete]
+}
+
+test "a segment that's refused and sent again can still arrive" {
+  first = segment(1, 1, 2) + accept(1, "1") + receipt("1")
+  refusal = each(throttle(2), reject(2))
+  retry = segment(3, 2, 2) + accept(3, "3")
+  expect statuses([first, segment(2, 2, 2), refusal, retry]) == [:pending]
+  expect statuses([first, segment(2, 2, 2), refusal, retry, receipt("3")]) == [:delivered]
+}
+
+test "halves of two texts don't make a delivered one" {
+  pdus = [
+    segment(1, 1, 2, "A") + accept(1, "1") + receipt("1"),
+    segment(2, 1, 2, "B") + throttle(2),
+    segment(3, 2, 2, "B") + accept(3, "3") + receipt("3"),
+  ]
+  expect statuses(pdus) == [:unresolved]
+}
+
+test "a plain text has its one submission's status" {
+  pdus = [submit(1), submit(2), submit(3), accept(1, "7"), accept(2, "8"), reject(3), receipt("8")]
+  expect statuses(pdus) == [:pending, :delivered, :failed]
+}
