@@ -2,6 +2,8 @@
 import ./identifiers { Key }
 import ./parts { Part }
 
+pub const throttled_status = 0x58  // ESME_RTHROTTLED
+
 // Where a PDU is: which of the session files, and at which byte.
 pub data Place { file: Size, offset: Size }
 
@@ -13,6 +15,19 @@ pub type Answer =
   | throttled
   | rejected(status: u32)
   | contested  // Another submission was waiting under the same sequence number.
+
+pub fn Answer.id(self) -> Text? {
+  if self is :accepted(id) { id } else { none }
+}
+
+// The command_status with which the carrier refused the submission.
+pub fn Answer.refusal_status(self) -> u32? {
+  match self {
+    :throttled => throttled_status
+    :rejected(status) => status
+    :unanswered | :accepted(_) | :contested => none
+  }
+}
 
 pub data Submission {
   place: Place,

@@ -6,9 +6,7 @@ import ./frames { Frame }
 import ./parts { InvalidPart }
 import ./profiles { Carrier }
 import ./receipts { Receipt }
-import ./submissions { Answer, Content, Place, Submission }
-
-const throttled_status = 0x58  // ESME_RTHROTTLED
+import ./submissions { Answer, Content, Place, Submission, throttled_status }
 
 type Command =
   | bind

@@ -1,0 +1,179 @@
+// Lays out the findings as a list of entries, whose fields are also the JSON output's.
+import json { Json }
+import ./messages { Findings, Message, Status }
+import ./outcomes { Outcome }
+import ./submissions { Content, Place, Submission }
+import ./traffic { Traffic }
+
+pub type Entry =
+  | message(MessageEntry)
+  | throttled(ThrottledEntry)
+  | unmatched_receipt(UnmatchedReceipt)
+  | unmatched_reply(UnmatchedReply)
+  | problem(ProblemEntry)
+
+pub Entry is Json { tag = :member("kind") }
+
+pub data Location { file: Text, offset: Int }
+
+pub data MessageEntry {
+  status: Status,
+  carrier: Text,
+  sender: Text,
+  recipient: Text,
+  segment_count: Int,
+  missing_segments: List<Int>,
+  tangled: Bool,
+  submissions: List<Attempt>,
+}
+
+pub data Attempt {
+  segment: Int,
+  outcome: Outcome,
+  at: Location,
+  sequence: u32,
+  id: Text?,
+  command_status: u32?,
+  receipts: List<ReceiptEntry>,
+}
+
+pub data ReceiptEntry { at: Location, id: Text?, state: Text?, error: Text? }
+
+pub data ThrottledEntry {
+  carrier: Text,
+  sender: Text,
+  recipient: Text,
+  segment: Int,
+  segment_count: Int,
+  at: Location,
+  sequence: u32,
+}
+
+pub type Reason = no_submission | ambiguous | unusable_id | submission_not_read
+
+pub data UnmatchedReceipt {
+  reason: Reason,
+  carrier: Text,
+  receipt: ReceiptEntry,
+  fits: List<Location>,
+}
+
+pub data UnmatchedReply {
+  carrier: Text,
+  at: Location,
+  sequence: u32,
+  id: Text?,
+  command_status: u32?,
+}
+
+pub data ProblemEntry { at: Location, message: Text }
+
+// Passes on one entry at a time, with those of each kind together.
+pub fn each_entry<E>(seen: Traffic, add: fn(Entry) fails E) {
+  findings = messages.follow(seen.submissions, seen.receipts)
+  for message in findings.messages { add(:message(message_entry(seen, findings, message))) }
+
+  for submission in seen.submissions {
+    if submission.answer is :throttled and submission.content is some(content) {
+      add(:throttled(throttled_entry(seen, submission, content)))
+    }
+  }
+
+  for at in 0..seen.receipts.size {
+    if unmatched_receipt(seen, findings, at) is some(entry) { add(:unmatched_receipt(entry)) }
+  }
+
+  for reply in seen.stray_replies {
+    add(:unmatched_reply(UnmatchedReply {
+      carrier: carrier_at(seen, reply.place),
+      at: locate(seen, reply.place),
+      sequence: reply.sequence,
+      id: reply.answer.id(),
+      command_status: reply.answer.refusal_status(),
+    }))
+  }
+
+  for problem in seen.problems {
+    add(:problem(ProblemEntry { at: locate(seen, problem.place), message: problem.message }))
+  }
+}
+
+fn message_entry(seen: Traffic, findings: Findings, message: Message) -> MessageEntry {
+  first = seen.submissions[message.group.attempts[0]]
+  content = first.content else panic("a group's submissions have content")
+  attempts = message.group.attempts.map(at => attempt(seen, findings, at))
+  var missing_segments = List<Int>()
+  for number in 1..=Int(message.segment_count) {
+    if not attempts.any(each => each.segment == number) { missing_segments.push(number) }
+  }
+
+  MessageEntry {
+    status: message.status,
+    carrier: carrier_at(seen, first.place),
+    sender: content.sender,
+    recipient: content.recipient,
+    segment_count: message.segment_count,
+    missing_segments,
+    tangled: message.group.is_tangled,
+    submissions: attempts.sorted_by(each => each.segment),
+  }
+}
+
+fn attempt(seen: Traffic, findings: Findings, at: Size) -> Attempt {
+  submission = seen.submissions[at]
+  Attempt {
+    segment: submission.segment(),
+    outcome: findings.ledger.outcomes[at],
+    at: locate(seen, submission.place),
+    sequence: submission.sequence,
+    id: submission.answer.id(),
+    command_status: submission.answer.refusal_status(),
+    receipts: findings.ledger.credited[at].map(receipt => receipt_entry(seen, receipt)),
+  }
+}
+
+fn throttled_entry(seen: Traffic, submission: Submission, content: Content) -> ThrottledEntry {
+  ThrottledEntry {
+    carrier: carrier_at(seen, submission.place),
+    sender: content.sender,
+    recipient: content.recipient,
+    segment: submission.segment(),
+    segment_count: submission.segment_count(),
+    at: locate(seen, submission.place),
+    sequence: submission.sequence,
+  }
+}
+
+// Returns none if the receipt is listed under a message.
+fn unmatched_receipt(seen: Traffic, findings: Findings, at: Int) -> UnmatchedReceipt? {
+  receipt = seen.receipts[at]
+  (reason, fits): (Reason, List<Size>) = match findings.ledger.fits[at] {
+    :nothing => (if receipt.keys.is_empty() { :unusable_id } else { :no_submission }, [])
+    :several(a, b) => (:ambiguous, [a, b])
+    :only(one) if seen.submissions[one].content is none => (:submission_not_read, [one])
+    :only(_) => return none
+  }
+
+  UnmatchedReceipt {
+    reason,
+    carrier: carrier_at(seen, receipt.place),
+    receipt: receipt_entry(seen, at),
+    fits: fits.map(one => locate(seen, seen.submissions[one].place)),
+  }
+}
+
+fn receipt_entry(seen: Traffic, at: Int) -> ReceiptEntry {
+  receipt = seen.receipts[at]
+  ReceiptEntry {
+    at: locate(seen, receipt.place),
+    id: receipt.id,
+    state: receipt.state,
+    error: receipt.error,
+  }
+}
+
+fn locate(seen: Traffic, place: Place) -> Location {
+  Location { file: seen.files[place.file].name, offset: place.offset }
+}
+
+fn carrier_at(seen: Traffic, place: Place) -> Text { seen.files[place.file].carrier }
