@@ -1,12 +1,67 @@
+// The command: it reads the profiles and the sessions, and prints the report.
 import cli
 import io
+import json
 import system
-import ./frames
+import ./profiles { Carrier }
+import ./report
+import ./traffic { Traffic }
 
-// Counts the PDUs in an SMPP session.
-data Options { session: cli.File }
+// Says which texts arrived, from recorded SMPP sessions. For example:
+// receipt-matcher --profiles carriers.json --carrier mtn a.smpp b.smpp --carrier glo c.smpp
+data Options {
+  profiles: cli.File,  // a JSON file that says how each carrier writes its identifiers
+  inputs: List<Input>,
+}
 
-Options is cli.Cli { session as "SESSION" }
+type Input =
+  | carrier(Text)      // the carrier of the sessions that follow
+  | session(cli.File)  // the PDUs of one connection, in both directions
+
+Options is cli.Cli { profiles as "-p --profiles FILE" }
+Input is cli.Cli { carrier as "-c --carrier NAME", session as "SESSION" }
+
+// Why a run can't begin, in words for the user.
+data Refusal { message: Text }
+
+fn read_profiles(file: cli.File) -> List<Carrier> {
+  profiles.parse(io.read(file.path())) catch json.Error(e) {
+    // The error's own text hides a Map's keys, which here are the carriers' names.
+    place = if e.path.is_empty() { "" } else { "{e.path}: " }
+    fail Refusal { message: "{file.text()}: {place}{e.reason}" }
+  }
+}
+
+fn read_sessions(inputs: [Input], carriers: [Carrier]) -> Traffic {
+  if inputs.last() is not some(:session(_)) {
+    fail Refusal { message: "expected --carrier NAME, and then that carrier's session files" }
+  }
+
+  var seen = Traffic {}, current: Carrier? = none
+  var identities = Set<(Int, Int)>()
+  for input in inputs {
+    match input {
+      :carrier(name) => current = carriers.first_where(carrier => carrier.name == name)
+        else fail Refusal { message: "there's no profile for the carrier {name}" }
+      :session(file) => {
+        carrier = current else fail Refusal { message: "{file.text()} needs a --carrier before it" }
+
+        // A session that was read twice would make each of its receipts fit two submissions.
+        if io.stat(file.path()) is some(stat) and not identities.add((stat.device, stat.inode)) {
+          fail Refusal { message: "{file.text()} is given twice" }
+        }
+
+        seen.add_file(file.text(), carrier, io.reader(file.path()).read_all())
+      }
+    }
+  }
+
+  seen
+}
+
+fn print_report(seen: Traffic) {
+  io.with_stdout(add => report.each_entry(seen, entry => add("{json.encode(entry)}\n")))
+}
 
 fn complain(exit_code: u8, message: Str) -> u8 {
   io.report(exit_code, "receipt-matcher: {system.unquoted_line(message)}")
@@ -14,14 +69,17 @@ fn complain(exit_code: u8, message: Str) -> u8 {
 
 fn main() -> u8 {
   options = cli.read<Options>("receipt-matcher") catch e { return cli.report(e) }
-  bytes = io.read(options.session.path()) catch e { return complain(2, "{e}") }
-  var offset = 0, count = 0
-  while offset < bytes.size {
-    frame = frames.first(bytes[offset..]) catch e { return complain(1, e.message) }
-    offset += frame.size
-    count += 1
+  seen = read_sessions(options.inputs, read_profiles(options.profiles)) catch e {
+    return match e {
+      Refusal(refusal) => complain(2, refusal.message)
+      io.Error(error) => complain(2, "{error}")
+    }
   }
 
-  Console.print("{count}")
-  0
+  print_report(seen) catch e { return complain(3, "the report is incomplete: {e}") }
+  if seen.problems.is_empty() { return 0 }
+  complain(
+    1,
+    "the sessions have {seen.problems.size.with_noun("problem", "problems")}, listed in the report",
+  )
 }

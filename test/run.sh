@@ -2,5 +2,6 @@
 # Tests the output and exit codes of the built program, $PROGRAM. It runs in an empty folder.
 set -e
 
+echo '{"mtn": {"reply": "hex", "receipt": "decimal"}}' > carriers.json
 : > empty.smpp
-test "$("$PROGRAM" empty.smpp)" = 0
+"$PROGRAM" -p carriers.json -c mtn empty.smpp
