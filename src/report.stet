@@ -2,7 +2,8 @@
 import json { Json }
 import ./messages { Findings, Message, Status }
 import ./outcomes { Outcome }
-import ./submissions { Content, Place, Submission }
+import ./submissions { Place }
+import ./throttling { Throttled }
 import ./traffic { Traffic }
 
 pub type Entry =
@@ -47,6 +48,7 @@ pub data ThrottledEntry {
   segment_count: Int,
   at: Location,
   sequence: u32,
+  resubmitted: Bool,
 }
 
 pub type Reason = no_submission | ambiguous | unusable_id | submission_not_read
@@ -73,10 +75,8 @@ pub fn each_entry<E>(seen: Traffic, add: fn(Entry) fails E) {
   findings = messages.follow(seen.submissions, seen.receipts)
   for message in findings.messages { add(:message(message_entry(seen, findings, message))) }
 
-  for submission in seen.submissions {
-    if submission.answer is :throttled and submission.content is some(content) {
-      add(:throttled(throttled_entry(seen, submission, content)))
-    }
+  for throttled in throttling.attempts(seen.submissions) {
+    add(:throttled(throttled_entry(seen, throttled)))
   }
 
   for at in 0..seen.receipts.size {
@@ -132,7 +132,9 @@ fn attempt(seen: Traffic, findings: Findings, at: Size) -> Attempt {
   }
 }
 
-fn throttled_entry(seen: Traffic, submission: Submission, content: Content) -> ThrottledEntry {
+fn throttled_entry(seen: Traffic, throttled: Throttled) -> ThrottledEntry {
+  submission = seen.submissions[throttled.at]
+  content = submission.content else panic("a throttled attempt has content")
   ThrottledEntry {
     carrier: carrier_at(seen, submission.place),
     sender: content.sender,
@@ -141,6 +143,7 @@ fn throttled_entry(seen: Traffic, submission: Submission, content: Content) -> T
     segment_count: submission.segment_count(),
     at: locate(seen, submission.place),
     sequence: submission.sequence,
+    resubmitted: throttled.is_resubmitted,
   }
 }
 

@@ -1,0 +1,21 @@
+import ./samples { of_pdus }
+import ./wire { accept, bind, segment, submit, throttle }
+
+fn resubmitted(pdus: [List<u8>]) -> List<Bool> {
+  attempts(of_pdus(pdus).submissions).map(attempt => attempt.is_resubmitted)
+}
+
+test "the same words to the same phone count as a resubmission" {
+  refused = submit(1) + throttle(1)
+  taken = submit(2) + accept(2, "7")
+  expect resubmitted([refused, refused, taken]) == [true, true]
+  expect resubmitted([refused, bind(), taken]) == [true]
+  expect resubmitted([taken, bind(), refused]) == [true]
+}
+
+test "an earlier send, another throttled one or another text doesn't count" {
+  refused = submit(1) + throttle(1)
+  expect resubmitted([submit(2), accept(2, "7"), refused, refused]) == [false, false]
+  expect resubmitted([refused, each(submit(2, "Other"), submit(2, to: "234"))]) == [false]
+  expect resubmitted([segment(1, 1, 2), throttle(1), segment(2, 2, 2)]) == [false]
+}
