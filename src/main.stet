@@ -3,6 +3,7 @@ import cli
 import io
 import json
 import system
+import ./listing { Listing }
 import ./profiles { Carrier }
 import ./report
 import ./traffic { Traffic }
@@ -11,6 +12,7 @@ import ./traffic { Traffic }
 // receipt-matcher --profiles carriers.json --carrier mtn a.smpp b.smpp --carrier glo c.smpp
 data Options {
   profiles: cli.File,  // a JSON file that says how each carrier writes its identifiers
+  json: Bool,          // print a JSON object on each line
   inputs: List<Input>,
 }
 
@@ -59,8 +61,16 @@ fn read_sessions(inputs: [Input], carriers: [Carrier]) -> Traffic {
   seen
 }
 
-fn print_report(seen: Traffic) {
-  io.with_stdout(add => report.each_entry(seen, entry => add("{json.encode(entry)}\n")))
+fn print_report(seen: Traffic, as_json: Bool) {
+  io.with_stdout(add => {
+    if as_json {
+      return report.each_entry(seen, entry => add("{json.encode(entry)}\n"))
+    }
+
+    var listing = Listing()
+    report.each_entry(seen, entry => add(listing.add(entry)))
+    add(listing.summary())
+  })
 }
 
 fn complain(exit_code: u8, message: Str) -> u8 {
@@ -76,7 +86,7 @@ fn main() -> u8 {
     }
   }
 
-  print_report(seen) catch e { return complain(3, "the report is incomplete: {e}") }
+  print_report(seen, options.json) catch e { return complain(3, "the report is incomplete: {e}") }
   if seen.problems.is_empty() { return 0 }
   complain(
     1,

@@ -1,6 +1,6 @@
 // These tests run the real main on a simulated machine.
 import server/scenarios { CommandResult, run_command, start_command, write_file }
-import ./wire { accept, bind, receipt, submit }
+import ./wire { accept, bind, receipt, reject, segment, submit, throttle }
 
 const profiles_json = `
   {
@@ -24,13 +24,72 @@ test "a text is followed from one connection to another" with scenarios {
     + `"sequence":2,"id":"10","receipts":[{"at":{"file":"received","offset":34},`
     + `"id":"16","state":"DELIVRD","error":"000"}]}]}`
   with_tool(() => {
-    expect run_command("-p p.json -c mtn received sent") == CommandResult { stdout: "{message}\n" }
+    expect run_command("--json -p p.json -c mtn received sent")
+      == CommandResult { stdout: "{message}\n" }
+  })
+}
+
+test "the listing has a section for each kind of entry" with scenarios {
+  session = concat([
+    bind(),
+    segment(2, 1, 2) + accept(2, "A1") + segment(3, 2, 2) + throttle(3),
+    segment(4, 2, 2)
+      + accept(4, "A2")
+      + receipt("161")
+      + receipt("162")
+      + receipt("162", "ENROUTE"),
+    segment(5, 1, 2, reference: 10) + reject(5) + submit(6) + throttle(6),
+    submit(7, "a") + accept(7, "B1") + submit(8, "b") + accept(8, "B1") + receipt("177"),
+    receipt("999", "EXPIRED") + reject(20) + wire.pdu(0x99, 21),
+  ])
+  expected = """
+    Messages
+      delivered   mtn  BANK -> 2348031234567
+        1/2 delivered  day@34 seq 2 id A1
+            receipt day@328 id 161 stat DELIVRD err 000
+        2/2 delivered  day@229 seq 4 id A2
+            receipt day@514 id 162 stat DELIVRD err 000
+            receipt day@700 id 162 stat ENROUTE err 000
+      failed      mtn  BANK -> 2348031234567
+        1/2 rejected  day@886 seq 5 status 0x0b
+        2/2 missing
+      unresolved  mtn  BANK -> 2348031234567
+        1/1 ambiguous  day@1072 seq 7 id B1
+      unresolved  mtn  BANK -> 2348031234567
+        1/1 ambiguous  day@1161 seq 8 id B1
+
+    Throttled attempts
+      mtn  BANK -> 2348031234567  2/2  day@133 seq 3  resubmitted
+      mtn  BANK -> 2348031234567  1/1  day@982 seq 6  not resubmitted
+
+    Unmatched receipts
+      mtn  day@1250 id 177 stat DELIVRD err 000  unresolved, since it fits both day@1072 and day@1161
+      mtn  day@1436 id 999 stat EXPIRED err 000  fits no submission
+
+    Unmatched replies
+      mtn  day@1622 seq 20 status 0x0b
+
+    Problems
+      day@1638  0x00000099 isn't an SMPP 3.4 command
+
+    4 messages: 1 delivered, 0 pending, 0 incomplete, 2 unresolved, 1 failed
+    """
+  with_tool(() => {
+    write_file("day", session)
+    expect run_command("-p p.json -c mtn day").stdout == "{expected}\n"
+  })
+}
+
+test "an address can't forge a line of the listing" with scenarios {
+  with_tool(() => {
+    write_file("odd", submit(1, to: "1\n  delivered\u{1b}[2J"))
+    expect run_command("-p p.json -c mtn odd").stdout.contains("1\u{fffd}  delivered\u{fffd}[2J\n")
   })
 }
 
 test "a receipt never finds another carrier's text" with scenarios {
   with_tool(() => {
-    report = run_command("-p p.json -c mtn sent -c glo received").stdout
+    report = run_command("--json -p p.json -c mtn sent -c glo received").stdout
     expect report.contains(`"status":"pending"`) and report.contains(`"reason":"no_submission"`)
   })
 }
