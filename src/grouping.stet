@@ -70,6 +70,7 @@ fn has_rival_segments(submissions: [Submission], attempts: [Size]) -> Bool {
 fn consecutive_texts(submissions: [Submission], attempts: [Size]) -> List<Group>? {
   stretches = attempts.chunks_by(at => submissions[at].connection).list()
   var texts = List<Group>()
+  var left_over = Map<(u8, List<u8>), Int>()  // The connection on which each was never accepted.
   for stretch in stretches {
     var next = 1
     var to_retry = Map<(u8, List<u8>), Size>()  // The text that each is a segment of.
@@ -93,9 +94,15 @@ fn consecutive_texts(submissions: [Submission], attempts: [Size]) -> List<Group>
 
     // The rest of an unfinished text may be among another connection's segments.
     if next > 1 and stretches.size > 1 { return none }
+    for sent, _ in to_retry { left_over[sent] = submissions[stretch[0]].connection }
   }
 
-  texts
+  // A retry on another connection could have passed for a segment of a different text there.
+  has_moved = attempts.any(at => {
+    left_over.get(piece(submissions[at])) is some(origin) and origin != submissions[at].connection
+  })
+
+  if has_moved { none } else { texts }
 }
 
 fn piece(submission: Submission) -> (u8, List<u8>) {

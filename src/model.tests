@@ -1,0 +1,229 @@
+// Compares the whole report with what's known to have happened, on generated sessions.
+import ./profiles
+import ./report { Entry }
+import ./traffic { Traffic }
+import ./wire
+
+// These are few, so that they often collide. 0x10 and 16 are one identifier, and 10 is another.
+table Id  | value: Int {
+  ten     | 10
+  sixteen | 16
+  large   | 4_000_000_000
+}
+
+type Sequence = u32 where 1 <= it <= 2
+type Reply = accept(Id) | throttle | reject
+type State = delivrd | undeliv | enroute
+
+type Step =
+  | submit(Sequence)
+  | exchange(Sequence, Reply)  // A submission and its reply at once.
+  | reply(Sequence, Reply)
+  | receipt(Id, State)
+  | rebind
+
+// mtn's replies are hexadecimal and its receipts decimal, and glo's are the other way around.
+data File { is_mtn: Bool, steps: List<Step> }
+
+fn spell(id: Id, in_hex: Bool) -> Text {
+  if in_hex { id.value.hex(1) } else { id.value.zero_pad(10) }
+}
+
+fn File.plain_steps(self) -> List<Step> {
+  @steps.flat_map(step => {
+    steps: List<Step> = if step is :exchange(n, reply) {
+      [:submit(n), :reply(n, reply)]
+    } else {
+      [step]
+    }
+
+    steps
+  })
+}
+
+fn File.encode(self) -> List<u8> {
+  @plain_steps().flat_map(step => match step {
+    :submit(sequence) | :exchange(sequence, _) => wire.submit(sequence)
+    :reply(sequence, :accept(id)) => wire.accept(sequence, spell(id, @is_mtn))
+    :reply(sequence, :throttle) => wire.throttle(sequence)
+    :reply(sequence, :reject) => wire.reject(sequence)
+    :receipt(id, state) => wire.receipt(spell(id, not @is_mtn), state.name.upper_ascii())
+    :rebind => wire.bind()
+  })
+}
+
+// A submission and the replies that may be its own. `is_seen` is false if only a reply shows it.
+data Sent { is_mtn: Bool, is_seen: Bool, is_contested: Bool = false, replies: List<Reply> = [] }
+
+// Pairs the replies for one sequence number in one file.
+fn pair(file: File, number: Int) -> List<Sent> {
+  var sent = List<Sent>(), open = List<Int>(), due = 0
+  for step in file.plain_steps() {
+    if step is :rebind {
+      open = []
+      due = 0
+    } else if step is :submit(n) and n == number {
+      if due == 0 { open = [] }
+      open.push(sent.size)
+      sent.push(Sent { is_mtn: file.is_mtn, is_seen: true })
+      due += 1
+      for at in open { sent[at].is_contested = open.size > 1 }
+    } else if step is :reply(n, reply) and n == number {
+      if due > 0 {
+        for at in open { sent[at].replies.push(reply) }
+        due -= 1
+      } else if not (open.last() is some(at) and sent[at].replies.has(reply)) {
+        sent.push(Sent { is_mtn: file.is_mtn, is_seen: false, replies: [reply] })
+      }
+    }
+  }
+
+  sent
+}
+
+// A word for each message, throttled attempt and unmatched receipt.
+fn expected(files: [File]) -> List<Text> {
+  sent = files.flat_map(file => pair(file, 1) + pair(file, 2))
+  var words = List<Text>(), states = List.filled(sent.size, List<State>())
+  var is_disputed = List.filled(sent.size, false)
+  for file in files {
+    for step in file.steps {
+      :receipt(id, state) = step else continue
+      var fits = List<Int>()
+      for at, each in sent {
+        if each.is_mtn == file.is_mtn and each.replies.has(:accept(id)) { fits.push(at) }
+      }
+
+      match fits {
+        [] => words.push("no_submission")
+        [at] => if sent[at].is_seen {
+          states[at].push(state)
+        } else {
+          words.push("submission_not_read")
+        }
+        else => {
+          words.push("ambiguous")
+          for at in fits { is_disputed[at] = true }
+        }
+      }
+    }
+  }
+
+  for at, each in sent {
+    if each.is_seen {
+      words.push("{status_of(each, states[at], is_disputed[at])} {states[at].size}")
+    }
+  }
+
+  words.sorted()
+}
+
+fn status_of(sent: Sent, states: [State], is_disputed: Bool) -> Text {
+  if sent.is_contested or sent.replies.is_empty() or is_disputed { return "unresolved" }
+  if sent.replies == [:throttle] { return "throttled" }
+  if states.has(:delivrd) {
+    return if states.has(:undeliv) { "unresolved" } else { "delivered" }
+  }
+
+  if states.has(:undeliv) or sent.replies == [:reject] { "failed" } else { "pending" }
+}
+
+fn actual(files: [File]) -> List<Text> {
+  carriers = profiles.parse(
+    `{"mtn": {"reply": "hex", "receipt": "decimal"}, "glo": {"reply": "decimal", "receipt": "hex"}}`
+  )
+  var seen = Traffic {}, words = List<Text>()
+  for file in files {
+    seen.add_file("f", carriers[if file.is_mtn { 0 } else { 1 }], file.encode())
+  }
+
+  report.each_entry(seen, entry => match entry {
+    :message(it) => words.push("{it.status.name} {it.submissions.sum(each => each.receipts.size)}")
+    :throttled(_) => words.push("throttled 0")
+    :unmatched_receipt(it) => words.push(it.reason.name)
+    :unmatched_reply(_) => {}
+    :problem(it) => words.push(it.message)
+  })
+
+  words.sorted()
+}
+
+test "the report agrees with a plain model, in either order of the files" (files: List<File>) {
+  expect actual(files) == expected(files)
+  expect actual(files.reversed()) == expected(files)
+}
+
+// The rest is about two-part texts that all have one reference and go to one phone.
+type Link = Int where 0 <= it <= 2
+type Fate = arrives | is_lost | is_throttled | is_retried(Link, arrives: Bool)
+data Segment { link: Link, fate: Fate }
+
+fn Segment.arrives(self) -> Bool { @fate is :arrives | :is_retried(_, true) }
+
+// Each submission's sequence number is its text's position times 10, plus a digit.
+fn entries_for(texts: [(Segment, Segment)]) -> List<Entry> {
+  var links = List.filled(3, List<u8>())
+  for at, (first, second) in texts {
+    for index, segment in [first, second] {
+      var sequence = u32(at * 10 + index * 2), link = segment.link
+      number = u8(index + 1)
+      if segment.fate is :is_throttled | :is_retried(_, _) {
+        links[link].append(wire.segment(sequence, number, 2, "{at}") + wire.throttle(sequence))
+        :is_retried(other, _) = segment.fate else continue
+        link = other
+        sequence += 1
+      }
+
+      links[link].append(wire.segment(sequence, number, 2, "{at}"))
+      links[link].append(wire.accept(sequence, "{sequence}"))
+      links[0].append(
+        wire.receipt("{sequence}", if segment.arrives() { "DELIVRD" } else { "EXPIRED" })
+      )
+    }
+  }
+
+  carriers = profiles.parse(`{"glo": {"reply": "decimal", "receipt": "decimal"}}`)
+  var seen = Traffic {}, entries = List<Entry>()
+  for bytes in links { seen.add_file("f", carriers[0], bytes) }
+  report.each_entry(seen, entry => entries.push(entry))
+  entries
+}
+
+fn delivered_texts(texts: [(Segment, Segment)]) -> List<List<Int>> {
+  entries_for(texts).filter_map(entry => {
+    :message(message) = entry else return none
+    if message.status != :delivered { return none }
+    message.submissions.map(each => Int(each.sequence) / 10)
+  })
+}
+
+test "a reused reference never makes a lost text look delivered" (texts: List<(Segment, Segment)>) {
+  for owners in delivered_texts(texts) {
+    at = owners[0]
+    expect owners == [at, at] and texts[at].0.arrives() and texts[at].1.arrives()
+  }
+}
+
+test "a text that arrives is delivered, whichever connections carried it" (a: Segment, b: Segment) {
+  expect delivered_texts([(a, b)]).size == if a.arrives() and b.arrives() { 1 } else { 0 }
+}
+
+test "retries of two texts on one connection aren't taken for a third text" {
+  retried = Segment { link: 0, fate: :is_retried(1, true) }
+  texts = [
+    (retried, Segment { link: 0, fate: :is_lost }),
+    (Segment { link: 2, fate: :is_lost }, Segment { ..retried, link: 2 }),
+  ]
+  expect delivered_texts(texts) == []
+}
+
+test "every submission is reported exactly once" (texts: List<(Segment, Segment)>) {
+  var sequences = List<u32>()
+  for entry in entries_for(texts) {
+    if entry is :message(it) { sequences.append(it.submissions.map(each => each.sequence)) }
+    if entry is :throttled(it) { sequences.push(it.sequence) }
+  }
+
+  retries = texts.sum(((a, b)) => [a, b].count(segment => segment.fate is :is_retried(_, _)))
+  expect sequences.size == 2 * texts.size + retries and Set.of(sequences).size == sequences.size
+}
