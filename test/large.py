@@ -1,0 +1,99 @@
+#!/usr/bin/env python3
+"""Runs the built program, $PROGRAM, on a large campaign and on large awkward sessions.
+
+The optional argument is the number of texts.
+"""
+import collections
+import json
+import os
+import struct
+import subprocess
+import sys
+
+COUNT = int(sys.argv[1]) if len(sys.argv) > 1 else 60_000
+
+
+def pdu(command, sequence, body=b"", status=0):
+    return struct.pack(">4I", 16 + len(body), command, status, sequence) + body
+
+
+def message(source, destination, esm_class, text):
+    addresses = b"\0\5\0" + source + b"\0\1\1" + destination + b"\0"
+    return addresses + bytes([esm_class, 0, 0, 0, 0, 1, 0, 0, 0, len(text)]) + text
+
+
+def segment(sequence, phone, number, total, text):
+    header = bytes([5, 0, 3, 9, total, number])
+    return pdu(4, sequence, message(b"BANK", b"%d" % phone, 0x40, header + text))
+
+
+def accept(sequence, identifier):
+    return pdu(0x80000004, sequence, b"%X\0" % identifier)
+
+
+def receipt(identifier, state=b"DELIVRD"):
+    text = b"id:%020d sub:001 dlvrd:001 stat:%s err:000 text:" % (identifier, state)
+    return pdu(5, 1, message(b"234", b"BANK", 4, text)) + pdu(0x80000005, 1, b"\0")
+
+
+def tally(sessions):
+    """Counts the report's entries by their status, reason or kind."""
+    with open("carriers.json", "w") as file:
+        json.dump({"mtn": {"reply": "hex", "receipt": "decimal"}}, file)
+    names = [f"{at}.smpp" for at in range(len(sessions))]
+    for name, pdus in zip(names, sessions):
+        with open(name, "wb") as file:
+            file.writelines(pdus)
+    command = [os.environ["PROGRAM"], "--json", "-p", "carriers.json", "-c", "mtn", *names]
+    lines = subprocess.run(command, check=True, stdout=subprocess.PIPE).stdout.splitlines()
+    entries = map(json.loads, lines)
+    return collections.Counter(e.get("status") or e.get("reason") or e["kind"] for e in entries)
+
+
+def check(name, sessions, expected):
+    found = tally(sessions)
+    if found != expected:
+        sys.exit(f"{name}: expected {expected}, but got {found}")
+
+
+def campaign():
+    """Each text has a segment on each of two connections, and its receipts on a third."""
+    first, second, receipts = [], [], []
+    expected = collections.Counter()
+    for n in range(COUNT):
+        phone, identifier = 2348000000000 + n, (1 << 64) + 2 * n
+        first += [segment(n, phone, 1, 2, b"a" * 153), accept(n, identifier)]
+        last = segment(n, phone, 2, 2, b"b" * 60)
+        if n % 7 == 0:
+            second += [last, pdu(0x80000004, n, status=0x58)]
+            expected["throttled"] += 1
+        second += [last, accept(n, identifier + 1)]
+        state, status = {0: (b"EXPIRED", "failed"), 1: (b"ENROUTE", "pending")}.get(
+            n % 10, (b"DELIVRD", "delivered")
+        )
+        receipts += [receipt(identifier), receipt(identifier + 1, state)]
+        expected[status] += 1
+    check("campaign", [receipts[::-1], first, second], expected)
+
+
+def collisions():
+    """None of these may take time or output in proportion to the square of their size."""
+    every = range(COUNT)
+    unresolved = {"unresolved": COUNT, "ambiguous": COUNT}
+    one_id = [segment(n, n, 1, 1, b"a") + accept(n, 7) + receipt(7) for n in every]
+    check("one identifier", [one_id], unresolved)
+
+    submits = [segment(1, n, 1, 1, b"a") for n in every]
+    check("one sequence number", [submits + [accept(1, n) + receipt(n) for n in every]], unresolved)
+
+    one_reference = [
+        segment(n, 1, n % 2 + 1, 2, b"%d" % n) + accept(n, n) + receipt(n) for n in range(2 * COUNT)
+    ]
+    check("one reference", [one_reference], {"delivered": COUNT})
+
+    repeats = [segment(n, 1, 255, 255, b"a") + accept(n, n) + receipt(n) for n in every]
+    check("one segment", [repeats], {"incomplete": 1})
+
+
+campaign()
+collisions()
