@@ -21,3 +21,36 @@ SPEC.md is a brief, so these were decided without the owner.
    carrier's profile gives, and never finds another carrier's text.
 6. Nothing disappears: each submission and each receipt is in the report exactly once, and damaged
    input is listed and changes the exit code.
+
+## Other rules
+**Connections and replies**
+- A bind or an unbind_resp inside a file begins a new connection.
+- If a sequence number is used again before it's answered, those submissions are `ambiguous`, even
+  if a reply throttles one. So is each later use, until the replies have caught up.
+- Only ESME_RTHROTTLED (0x58) is throttling. Any other error is a rejection.
+- A generic_nack answers a submission, unless a deliver_sm with that number is also unanswered.
+- A reply with no submission is listed. Its identifier still counts toward "fits two submissions".
+
+**Receipts**
+- A receipt is a deliver_sm or a data_sm whose esm_class says so. Texts from phones are ignored.
+- If its text and its parameter quote different identifiers, it fits whatever either one does.
+- An intermediate notification is always interim, as are ENROUTE, ACCEPTD and SCHEDLD.
+- UNKNOWN, an unfamiliar state, or a text and a parameter that disagree make a segment `unknown`,
+  unless another receipt reports success or failure.
+- In a number, letter case, leading zeros and a hexadecimal 0x don't matter. It may have 78 digits.
+
+**Multipart texts**
+- Segments belong together if they have the same carrier, sender, recipient, reference and total.
+- A segment that's sent more than once has arrived if any attempt did.
+- Texts that share a reference are told apart if each was sent in order on one connection. This
+  assumes that two of them aren't being sent to one phone at the same time.
+- Otherwise, segments that have one number and different words make a single `unresolved` message,
+  marked as tangled.
+- A throttled attempt is `resubmitted` if the same words went to the same phone without being
+  throttled, later on that connection or on any other to that carrier.
+
+**Problems**
+- A bad length ends its file. Other damage loses just that PDU, and a damaged submit_sm is listed as
+  a problem and not as a message.
+- Texts sent by submit_multi or data_sm aren't followed. Each is listed as a problem.
+- A session file that's named twice is refused.

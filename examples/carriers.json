@@ -1,0 +1,4 @@
+{
+  "mtn": {"reply": "hex", "receipt": "decimal"},
+  "glo": {"reply": "text", "receipt": "text"}
+}
