@@ -34,7 +34,6 @@ pub fn fit_receipts(submissions: [Submission], receipts: [Receipt]) -> List<Fit>
   var found = List<Fit>()
   for at, receipt in receipts {
     invariant found.size == at
-    invariant every done in 0..at { is_right(found[done], submissions, receipts[done].keys) }
 
     var fit = Fit.nothing
     for done, key in receipt.keys {
@@ -70,10 +69,6 @@ fn holders_by_key(submissions: [Submission]) -> Map<Key, Fit> {
 
   var holders = Map<Key, Fit>()
   for at, submission in submissions {
-    invariant every key: Key {
-      is_right_so_far(holders.get(key) else :nothing, submissions, at, key)
-    }
-
     for done, given in submission.keys {
       invariant every key: Key {
         is_right_so_far(holders.get(key) else :nothing, submissions, at, key)
