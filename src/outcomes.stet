@@ -35,7 +35,14 @@ pub spec fn is_told(
 }
 
 pub fn settle(submissions: [Submission], receipts: [Receipt]) -> Ledger {
-  claim result.outcomes.size == submissions.size
+  claim result.outcomes.size == submissions.size and result.credited.size == submissions.size
+
+  // A receipt is credited to a submission just when it fits that one alone.
+  claim every at, own in result.credited {
+    every number, receipt in receipts {
+      own.has(number) == matching.fits_alone(submissions, at, receipt.keys)
+    }
+  }
 
   // These depend only on the final receipts, so no interim one, and no order, can change them.
   claim every at, outcome in result.outcomes {
