@@ -13,7 +13,10 @@ pub type Connection {
 }
   claim every sequence, entry in @numbers {
     has_sequence(@submissions, entry.latest, sequence)
-      and if entry.rival is some(rival) { has_sequence(@submissions, rival, sequence) }
+      and if entry.rival is some(rival) {
+        has_sequence(@submissions, rival, sequence)
+          and @submissions[entry.latest].answer is :contested
+      }
   }
 
 spec fn has_sequence(submissions: [Submission], at: Int, sequence: u32) -> Bool {
@@ -33,6 +36,15 @@ pub fn Connection.was_given(self, sequence: u32, key: Key) -> Bool {
 
 pub fn Connection.submit(edit self, take submission: Submission) {
   claim @submissions.size == (old @submissions).size + 1
+  claim @awaits(submission.sequence)
+
+  // Submissions are only changed by being contested, and only if their number is still awaited.
+  claim every at, before in old @submissions + [submission] {
+    @submissions[at] == before
+      or (@submissions[at] == Submission { ..before, answer: :contested }
+        and before.sequence == submission.sequence
+        and (old self).awaits(submission.sequence))
+  }
 
   latest = @submissions.size
   sequence = submission.sequence
@@ -56,6 +68,23 @@ pub fn Connection.reply(edit self, sequence: u32, take answer: Answer, key: Key?
   // A reply changes only submissions that have its sequence number.
   claim every at, before in old @submissions {
     if not result or before.sequence != sequence { @submissions[at] == before }
+  }
+
+  // All that it can give them is its answer and its key.
+  claim every at, before in old @submissions {
+    spec after = @submissions[at]
+    after == Submission { ..before, answer: after.answer, keys: after.keys }
+      and (after.answer == before.answer or after.answer == answer)
+      and every held in after.keys { before.keys.has(held) or held == key }
+  }
+
+  // An awaited reply isn't lost.
+  claim if result {
+    any after in @submissions {
+      after.sequence == sequence
+        and (after.answer == answer or after.answer is :contested)
+        and if key is some(given) { after.keys.has(given) }
+    }
   }
 
   if not @awaits(sequence) { return false }

@@ -1,4 +1,5 @@
 // Cuts a session's bytes into SMPP's protocol data units (PDUs), by their length prefixes.
+import ./recording
 
 const header_size = 16
 
@@ -11,8 +12,20 @@ pub table Fault | message: Str {
   bad_length    | "this PDU's length is less than a header's, so the rest of the file is lost"
 }
 
+// `frame` is the PDU that begins at `at`.
+pub spec fn is_at(frame: Frame, bytes: [u8], at: Int) -> Bool {
+  recording.is_whole(bytes, at)
+    and frame.size == recording.length_at(bytes, at)
+    and frame.command == recording.command_at(bytes, at)
+    and frame.status == recording.status_at(bytes, at)
+    and frame.sequence == recording.sequence_at(bytes, at)
+    and frame.body == bytes[at + 16..at + frame.size]
+}
+
 // Reads the PDU at the start of `bytes`.
 pub fn first(bytes: [u8]) -> Frame {
+  claim succeeds == recording.is_whole(bytes, 0)
+  claim if succeeds { is_at(result, bytes, 0) }
   claim if succeeds { header_size <= result.size <= bytes.size }
   claim if succeeds { result.body == bytes[header_size..result.size] }
 

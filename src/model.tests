@@ -15,12 +15,19 @@ type Sequence = u32 where 1 <= it <= 2
 type Reply = accept(Id) | throttle | reject
 type State = delivrd | undeliv | enroute
 
+table Reconnection | command: u32 {
+  bind_receiver    | 0x01
+  bind_transmitter | 0x02
+  bind_transceiver | 0x09
+  unbind_resp      | 0x8000_0006
+}
+
 type Step =
   | submit(Sequence)
   | exchange(Sequence, Reply)  // A submission and its reply at once.
   | reply(Sequence, Reply)
   | receipt(Id, State)
-  | rebind
+  | reconnect(Reconnection)
 
 // mtn's replies are hexadecimal and its receipts decimal, and glo's are the other way around.
 data File { is_mtn: Bool, steps: List<Step> }
@@ -48,7 +55,7 @@ fn File.encode(self) -> List<u8> {
     :reply(sequence, :throttle) => wire.throttle(sequence)
     :reply(sequence, :reject) => wire.reject(sequence)
     :receipt(id, state) => wire.receipt(spell(id, not @is_mtn), state.name.upper_ascii())
-    :rebind => wire.bind()
+    :reconnect(how) => wire.pdu(how.command, 1)
   })
 }
 
@@ -59,7 +66,7 @@ data Sent { is_mtn: Bool, is_seen: Bool, is_contested: Bool = false, replies: Li
 fn pair(file: File, number: Int) -> List<Sent> {
   var sent = List<Sent>(), open = List<Int>(), due = 0
   for step in file.plain_steps() {
-    if step is :rebind {
+    if step is :reconnect(_) {
       open = []
       due = 0
     } else if step is :submit(n) and n == number {

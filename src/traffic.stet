@@ -3,9 +3,11 @@ import cursor
 import ./connection { Connection }
 import ./fields { Fields, latin1 }
 import ./frames { Frame }
+import ./identifiers { Key }
 import ./parts { InvalidPart }
 import ./profiles { Carrier }
 import ./receipts { Receipt }
+import ./recording
 import ./submissions { Answer, Content, Place, Submission, throttled_status }
 
 type Command =
@@ -54,19 +56,84 @@ pub data Traffic {
 // The connection that's being read. The carrier numbers its own requests, apart from ours.
 type Session { connection: Connection = Connection(), carrier_requests: Set<u32> = Set() }
 
+// The PDU at `at` has the submission's sequence number, and is on the same connection.
+spec fn can_answer(bytes: [u8], at: Int, submission: Submission) -> Bool {
+  recording.is_whole(bytes, at)
+    and recording.sequence_at(bytes, at) == submission.sequence
+    and recording.stays_connected(bytes, submission.place.offset, at)
+}
+
+// A submit_sm_resp gives any of these answers, and a generic_nack only a refusal.
+spec fn gives_answer(bytes: [u8], at: Int, answer: Answer) -> Bool {
+  command = recording.command_at(bytes, at)
+  status = recording.status_at(bytes, at)
+  is_reply = command == 0x8000_0004 or command == 0x8000_0000
+  match answer {
+    :accepted(_) => command == 0x8000_0004 and status == 0
+    :throttled => is_reply and status == 0x58
+    :rejected(code) => is_reply and status == code and status != 0x58
+    :unanswered | :contested => false
+  }
+}
+
+spec fn gives_key(bytes: [u8], at: Int, carrier: Carrier, key: Key) -> Bool {
+  recording.is_whole(bytes, at)
+    and recording.command_at(bytes, at) == 0x8000_0004
+    and recording.status_at(bytes, at) == 0
+    and carrier.reply_key(identifier_in(bytes[at + 16..at + recording.length_at(bytes, at)])) == key
+}
+
+// The submission's answer, and each of its identifiers, came in a reply on its own connection.
+spec fn has_own_replies(bytes: [u8], carrier: Carrier, submission: Submission) -> Bool {
+  (submission.answer is :unanswered | :contested or any at in 0..bytes.size {
+    can_answer(bytes, at, submission) and gives_answer(bytes, at, submission.answer)
+  })
+    and every key in submission.keys {
+      any at in 0..bytes.size {
+        can_answer(bytes, at, submission) and gives_key(bytes, at, carrier, key)
+      }
+    }
+}
+
 pub fn Traffic.add_file(edit self, name: Str, carrier: Carrier, bytes: [u8]) {
+  // Sequence numbers never match across connections. This file changes no other's submissions, and
+  // each of its own is answered only from its own connection.
+  claim (old @submissions).is_prefix_of(@submissions)
+  claim every at in (old @submissions).size..@submissions.size {
+    @submissions[at].place.file == (old @files).size
+      and has_own_replies(bytes, carrier, @submissions[at])
+  }
+
   file = @files.size
   @files.push(File { name, carrier: carrier.name })
   var session = Session {}, offset = 0
   while offset < bytes.size {
+    invariant (old @submissions).is_prefix_of(@submissions)
+    invariant every at in (old @submissions).size..@submissions.size {
+      @submissions[at].place.file == file and has_own_replies(bytes, carrier, @submissions[at])
+    }
+
+    invariant every open in session.connection.submissions {
+      open.place.file == file
+        and recording.stays_connected(bytes, open.place.offset, offset)
+        and has_own_replies(bytes, carrier, open)
+    }
+
     place = Place { file, offset }
     frame = frames.first(bytes[offset..]) catch fault {
       @note(place, fault.message)
       break
     }
 
+    prove frames.is_at(frame, bytes, offset)
     @add_frame(edit session, carrier, place, frame) catch _ {
       @note(place, "this PDU ends inside one of its fields")
+    }
+
+    prove every open in session.connection.submissions {
+      recording.stays_connected(bytes, open.place.offset, offset + frame.size)
+    } by {
+      recording.connection_goes_on(bytes, open.place.offset, offset)
     }
 
     offset += frame.size
@@ -150,12 +217,10 @@ fn content_of(message: Fields, carrier: Carrier) -> Content {
 }
 
 fn answer_in(reply: Frame) -> Answer {
-  if reply.status == 0 {
-    :accepted(latin1(reply.body.cut(0).0.trim()))
-  } else {
-    refusal(reply.status)
-  }
+  if reply.status == 0 { :accepted(identifier_in(reply.body)) } else { refusal(reply.status) }
 }
+
+fn identifier_in(body: [u8]) -> Text { latin1(body.cut(0).0.trim()) }
 
 fn refusal(status: u32) -> Answer {
   if status == throttled_status { :throttled } else { :rejected(status) }

@@ -25,11 +25,27 @@ test "each kind of reply reaches its submission" {
 test "a reply never answers a submission on another connection" {
   seen = each(
     of_files([submit(2), accept(2, "77")]),
-    of_pdus([submit(2), bind(), accept(2, "77")]),
+    of_pdus([submit(2), bind(1), accept(2, "77")]),
+    of_pdus([submit(2), bind(2), accept(2, "77")]),
+    of_pdus([submit(2), bind(9), accept(2, "77")]),
     of_pdus([submit(2), pdu(6, 3), pdu(0x8000_0006, 3), accept(2, "77")]),
   )
   expect seen.answers() == [:unanswered]
   expect seen.stray_replies.map(reply => reply.answer) == [:accepted("77")]
+}
+
+test "a number that was never answered is free again after a reconnection" {
+  reconnection = each(bind(1), bind(2), bind(9), pdu(0x8000_0006, 3))
+  expect of_pdus([submit(2), reconnection, submit(2), accept(2, "77")]).answers()
+    == [:unanswered, :accepted("77")]
+}
+
+test "SMPP's other commands neither end a connection nor answer a submission" {
+  request = each(0x03, 0x06, 0x07, 0x08, 0x0b, 0x15, 0x0102, 0x0001_0200, 0x0001_02ff)
+  reply = each(0x01, 0x02, 0x03, 0x05, 0x07, 0x08, 0x09, 0x15, 0x21, 0x0103, 0x0001_0200)
+  others = pdu(u32(request), 2) + pdu(u32(0x8000_0000 + reply), 2)
+  seen = of_pdus([submit(2), others, accept(2, "77")])
+  expect seen.answers() == [:accepted("77")] and seen.problems == [] and seen.stray_replies == []
 }
 
 test "a stray reply holds its identifier, unless it's a repeat" {

@@ -39,8 +39,9 @@ pub fn receipt_text(id: Str, state: Str) -> Text {
 
 pub const phone = "2348031234567"
 
-pub fn bind() -> List<u8> {
-  pdu(9, 1, concat(["login", [0], "secret", [0, 0, 0x34, 0, 0, 0]]))
+// The command is 1 for a receiver, 2 for a transmitter and 9 for a transceiver.
+pub fn bind(command: u32 = 9) -> List<u8> {
+  pdu(command, 1, concat(["login", [0], "secret", [0, 0, 0x34, 0, 0, 0]]))
 }
 
 pub fn submit(sequence: u32, text: Str = "Hello", to: Str = phone) -> List<u8> {

@@ -1,0 +1,41 @@
+// What the bytes of a session file say, for claims. It's written from SMPP 3.4, and shares no code
+// and no command table with the decoder that it judges.
+
+spec fn word_at(bytes: [u8], at: Int) -> Int {
+  if at < 0 or at + 4 > bytes.size { return 0 }
+  ((Int(bytes[at]) * 256 + bytes[at + 1]) * 256 + bytes[at + 2]) * 256 + bytes[at + 3]
+}
+
+// These are the fields of the header that begins at `at`.
+pub spec fn length_at(bytes: [u8], at: Int) -> Int { word_at(bytes, at) }
+pub spec fn command_at(bytes: [u8], at: Int) -> Int { word_at(bytes, at + 4) }
+pub spec fn status_at(bytes: [u8], at: Int) -> Int { word_at(bytes, at + 8) }
+pub spec fn sequence_at(bytes: [u8], at: Int) -> Int { word_at(bytes, at + 12) }
+
+pub spec fn is_whole(bytes: [u8], at: Int) -> Bool {
+  0 <= at and 16 <= length_at(bytes, at) <= bytes.size - at
+}
+
+// This is a bind_receiver, a bind_transmitter, a bind_transceiver or an unbind_resp.
+pub spec fn begins_connection(command: Int) -> Bool {
+  command == 0x01 or command == 0x02 or command == 0x09 or command == 0x8000_0006
+}
+
+// The length prefixes lead from `from` to `to`, and no new connection begins on the way.
+pub spec fn stays_connected(bytes: [u8], from: Int, to: Int) -> Bool {
+  decreases to - from
+
+  if from >= to { return from == to }
+  is_whole(bytes, from)
+    and not begins_connection(command_at(bytes, from))
+    and stays_connected(bytes, from + length_at(bytes, from), to)
+}
+
+pub proof fn connection_goes_on(bytes: [u8], from: Int, to: Int) {
+  require stays_connected(bytes, from, to)
+  require is_whole(bytes, to) and not begins_connection(command_at(bytes, to))
+  decreases to - from
+  claim stays_connected(bytes, from, to + length_at(bytes, to))
+
+  if from < to { connection_goes_on(bytes, from + length_at(bytes, from), to) }
+}
