@@ -11,11 +11,62 @@ pub data Group {
 // What the segments of one text have in common.
 data Label { carrier: Int, sender: Text, recipient: Text, reference: Reference, total: u8 }
 
+// Both are segments, with the same carrier, sender, recipient, reference and total.
+pub spec fn may_share_text(a: Submission, b: Submission) -> Bool {
+  a.content is some(x)
+    and b.content is some(y)
+    and x.part is some(p)
+    and y.part is some(q)
+    and x.carrier == y.carrier
+    and x.sender == y.sender
+    and x.recipient == y.recipient
+    and p.reference == q.reference
+    and p.total == q.total
+    and p.total > 1
+}
+
+pub spec fn is_one_text(submissions: [Submission], attempts: [Size]) -> Bool {
+  every at in attempts {
+    at < submissions.size and every other in attempts {
+      other < submissions.size
+        and (other == at or may_share_text(submissions[at], submissions[other]))
+    }
+  }
+}
+
+pub spec fn belongs_in_message(submission: Submission) -> Bool {
+  submission.content is not none and submission.answer is not :throttled
+}
+
+pub spec fn times_grouped(groups: [Group], at: Size) -> Int {
+  groups.sum(each => each.attempts.count(member => member == at))
+}
+
 // Returns a group for each text, in the order of their first submissions. It leaves out throttled
 // attempts, and submissions whose content isn't known.
 pub fn group(submissions: [Submission]) -> List<Group> {
+  claim every each in result {
+    each.attempts.size > 0 and is_one_text(submissions, each.attempts)
+  }
+
+  // No submission is lost, or is in two texts.
+  claim every at: Size {
+    times_grouped(result, at) == Int(at < submissions.size and belongs_in_message(submissions[at]))
+  }
+
   var groups = List<Group>(), by_label = Map<Label, List<Size>>()
   for at, submission in submissions {
+    invariant every each in groups { is_one_text(submissions, each.attempts) }
+    invariant every label, attempts in by_label {
+      every member in attempts { member < at and label_of(submissions[member]) == label }
+    }
+
+    invariant every one: Size {
+      times_grouped(groups, one)
+          + by_label.values().sum(attempts => attempts.count(member => member == one))
+        == Int(one < at and submissions[one].content is not none)
+    }
+
     if label_of(submission) is some(label) {
       by_label.get_or_insert(label, []).push(at)
     } else if submission.content is not none {
@@ -23,16 +74,48 @@ pub fn group(submissions: [Submission]) -> List<Group> {
     }
   }
 
-  for _, attempts in by_label { groups.append(separate(submissions, attempts)) }
+  labeled = by_label.values()
+  for done, attempts in labeled {
+    invariant every each in groups { is_one_text(submissions, each.attempts) }
+    invariant every one: Size {
+      times_grouped(groups, one) + labeled[done..].sum(rest => rest.count(member => member == one))
+        == Int(one < submissions.size and submissions[one].content is not none)
+    }
 
-  // Throttled attempts stay until now, because they too can show that a reference was reused.
-  for edit each in groups {
-    each.attempts.retain(at => submissions[at].answer is not :throttled)
+    prove is_one_text(submissions, attempts)
+    groups.append(separate(submissions, attempts))
   }
 
+  // Throttled attempts stay until now, because they too can show that a reference was reused.
+  drop_throttled(submissions, edit groups)
   groups.retain(each => not each.attempts.is_empty())
   groups.sort_by_int(each => each.attempts[0])
   groups
+}
+
+fn drop_throttled(submissions: [Submission], edit groups: List<Group>) {
+  claim groups.size == (old groups).size
+  claim every i, each in groups {
+    each.is_tangled == (old groups)[i].is_tangled
+      and every at in each.attempts { (old groups)[i].attempts.has(at) }
+  }
+
+  claim every one: Size {
+    spec is_throttled = submissions.get(one)?.answer == :throttled
+    times_grouped(groups, one) == if is_throttled { 0 } else { times_grouped(old groups, one) }
+  }
+
+  for done, edit each in groups {
+    invariant groups.size == (old groups).size
+    invariant every i in done..groups.size { groups[i] == (old groups)[i] }
+    invariant every i in 0..done {
+      groups[i].is_tangled == (old groups)[i].is_tangled
+        and groups[i].attempts
+          == (old groups)[i].attempts.filter(at => submissions[at].answer is not :throttled)
+    }
+
+    each.attempts.retain(at => submissions[at].answer is not :throttled)
+  }
 }
 
 fn label_of(submission: Submission) -> Label? {
@@ -50,6 +133,14 @@ fn label_of(submission: Submission) -> Label? {
 
 // Splits the attempts that share a label into texts.
 fn separate(submissions: [Submission], attempts: [Size]) -> List<Group> {
+  claim every at: Size {
+    times_grouped(result, at) == attempts.count(member => member == at)
+  }
+
+  claim every each in result {
+    every at in each.attempts { attempts.has(at) }
+  }
+
   consecutive_texts(submissions, attempts)
     else [Group { attempts, is_tangled: has_rival_segments(submissions, attempts) }]
 }
@@ -68,13 +159,35 @@ fn has_rival_segments(submissions: [Submission], attempts: [Size]) -> Bool {
 // Returns none unless each text was sent in order, on one connection, before the next began. A
 // retry may come at any later time on that connection.
 fn consecutive_texts(submissions: [Submission], attempts: [Size]) -> List<Group>? {
+  claim if result is some(texts) {
+    every at: Size {
+      times_grouped(texts, at) == attempts.count(member => member == at)
+    }
+  }
+
+  claim if result is some(texts) {
+    every each in texts {
+      every at in each.attempts { attempts.has(at) }
+    }
+  }
+
   stretches = attempts.chunks_by(at => submissions[at].connection).list()
   var texts = List<Group>()
   var left_over = Map<(u8, List<u8>), Int>()  // The connection on which each was never accepted.
-  for stretch in stretches {
+  for done, stretch in stretches {
+    invariant every one: Size {
+      times_grouped(texts, one) == stretches[..done].sum(run => run.count(member => member == one))
+    }
+
     var next = 1
     var to_retry = Map<(u8, List<u8>), Size>()  // The text that each is a segment of.
-    for at in stretch {
+    for position, at in stretch {
+      invariant every one: Size {
+        times_grouped(texts, one)
+          == stretches[..done].sum(run => run.count(member => member == one))
+            + stretch[..position].count(member => member == one)
+      }
+
       submission = submissions[at]
       sent = piece(submission)
       is_next = submission.segment() == next
@@ -97,6 +210,12 @@ fn consecutive_texts(submissions: [Submission], attempts: [Size]) -> List<Group>
     for sent, _ in to_retry { left_over[sent] = submissions[stretch[0]].connection }
   }
 
+  prove every one: Size {
+    times_grouped(texts, one) == attempts.count(member => member == one)
+  } by {
+    count_by_runs(attempts, stretches, one)
+  }
+
   // A retry on another connection could have passed for a segment of a different text there.
   has_moved = attempts.any(at => {
     left_over.get(piece(submissions[at])) is some(origin) and origin != submissions[at].connection
@@ -108,4 +227,11 @@ fn consecutive_texts(submissions: [Submission], attempts: [Size]) -> List<Group>
 fn piece(submission: Submission) -> (u8, List<u8>) {
   content = submission.content else panic("a submission with a label has content")
   (submission.segment(), content.user_data)
+}
+
+proof fn count_by_runs(whole: [Size], runs: [List<Size>], one: Size) {
+  require runs.flat_map(run => run) == whole
+  claim runs.sum(run => run.count(member => member == one)) == whole.count(member => member == one)
+
+  sum_by_pieces(whole, runs, member => Int(member == one))
 }

@@ -51,7 +51,13 @@ test grouped {
 }
 
 test "segments of different texts aren't put together" {
-  other = each(segment(2, 2, 2, reference: 10), segment(2, 2, 2, to: "234"), segment(2, 2, 3))
+  other = each(
+    segment(2, 2, 2, reference: 10),
+    segment(2, 2, 2, to: "234"),
+    segment(2, 2, 2, sender: "SHOP"),
+    segment(2, 2, 3),
+    wire.pdu(4, 2, wire.short_message("BANK", wire.phone, 0x40, [6, 8, 4, 0, 9, 2, 2])),
+  )
   expect group(of_pdus([segment(1, 1, 2), other]).submissions).size == 2
 }
 

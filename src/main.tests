@@ -94,6 +94,17 @@ test "a receipt never finds another carrier's text" with scenarios {
   })
 }
 
+test "halves of a text on two carriers don't make a delivered one" with scenarios {
+  with_tool(() => {
+    write_file("first", segment(1, 1, 2) + accept(1, "1") + receipt("1"))
+    write_file("second", segment(2, 2, 2) + accept(2, "2") + receipt("2"))
+    expect run_command("-p p.json -c mtn first second").stdout
+      .ends_with("1 message: 1 delivered, 0 pending, 0 incomplete, 0 unresolved, 0 failed\n")
+    expect run_command("-p p.json -c mtn first -c glo second").stdout
+      .ends_with("2 messages: 0 delivered, 0 pending, 2 incomplete, 0 unresolved, 0 failed\n")
+  })
+}
+
 test "damage is reported with what could be read, and exits with 1" with scenarios {
   with_tool(() => {
     write_file("cut", receipt("16") + submit(3)[..30])

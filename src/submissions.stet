@@ -40,9 +40,13 @@ pub data Submission {
 
 // A text that isn't multipart is segment 1 of 1.
 pub fn Submission.segment(self) -> u8 {
+  claim result == (@content?.part?.number else 1)
+
   if @content is some(content) and content.part is some(part) { part.number } else { 1 }
 }
 
 pub fn Submission.segment_count(self) -> u8 {
+  claim result == (@content?.part?.total else 1)
+
   if @content is some(content) and content.part is some(part) { part.total } else { 1 }
 }

@@ -55,8 +55,9 @@ pub fn segment(
   text: Str = "Hello",
   reference: u8 = 9,
   to: Str = phone,
+  sender: Str = "BANK",
 ) -> List<u8> {
-  pdu(4, sequence, short_message("BANK", to, 0x40, concat([
+  pdu(4, sequence, short_message(sender, to, 0x40, concat([
     [5, 0, 3, reference, total, number],
     text,
   ])))
