@@ -34,6 +34,17 @@ pub spec fn is_one_text(submissions: [Submission], attempts: [Size]) -> Bool {
   }
 }
 
+// Attempts with one segment number all have the same words, so they're repeats of one another.
+pub spec fn has_one_wording(submissions: [Submission], attempts: [Size]) -> Bool {
+  every at in attempts {
+    every other in attempts {
+      if submissions.get(at)?.segment() == submissions.get(other)?.segment() {
+        submissions.get(at)?.content?.user_data == submissions.get(other)?.content?.user_data
+      }
+    }
+  }
+}
+
 pub spec fn belongs_in_message(submission: Submission) -> Bool {
   submission.content is not none and submission.answer is not :throttled
 }
@@ -49,6 +60,11 @@ pub fn group(submissions: [Submission]) -> List<Group> {
     each.attempts.size > 0 and is_one_text(submissions, each.attempts)
   }
 
+  // Where two texts are seen to be mixed, the group says so.
+  claim every each in result {
+    each.is_tangled or has_one_wording(submissions, each.attempts)
+  }
+
   // No submission is lost, or is in two texts.
   claim every at: Size {
     times_grouped(result, at) == Int(at < submissions.size and belongs_in_message(submissions[at]))
@@ -57,6 +73,10 @@ pub fn group(submissions: [Submission]) -> List<Group> {
   var groups = List<Group>(), by_label = Map<Label, List<Size>>()
   for at, submission in submissions {
     invariant every each in groups { is_one_text(submissions, each.attempts) }
+    invariant every each in groups {
+      each.is_tangled or has_one_wording(submissions, each.attempts)
+    }
+
     invariant every label, attempts in by_label {
       every member in attempts { member < at and label_of(submissions[member]) == label }
     }
@@ -77,6 +97,10 @@ pub fn group(submissions: [Submission]) -> List<Group> {
   labeled = by_label.values()
   for done, attempts in labeled {
     invariant every each in groups { is_one_text(submissions, each.attempts) }
+    invariant every each in groups {
+      each.is_tangled or has_one_wording(submissions, each.attempts)
+    }
+
     invariant every one: Size {
       times_grouped(groups, one) + labeled[done..].sum(rest => rest.count(member => member == one))
         == Int(one < submissions.size and submissions[one].content is not none)
@@ -141,14 +165,30 @@ fn separate(submissions: [Submission], attempts: [Size]) -> List<Group> {
     every at in each.attempts { attempts.has(at) }
   }
 
+  claim every each in result {
+    each.is_tangled or has_one_wording(submissions, each.attempts)
+  }
+
   consecutive_texts(submissions, attempts)
     else [Group { attempts, is_tangled: has_rival_segments(submissions, attempts) }]
 }
 
 // Says whether two attempts have the same segment number and different words.
 fn has_rival_segments(submissions: [Submission], attempts: [Size]) -> Bool {
+  claim result == not has_one_wording(submissions, attempts)
+
   var words = Map<u8, List<u8>>()
-  for at in attempts {
+  for done, at in attempts {
+    invariant every earlier in attempts[..done] {
+      earlier < submissions.size
+        and submissions[earlier].content is some(content)
+        and words.get(submissions[earlier].segment()) == content.user_data
+    }
+
+    invariant every number, _ in words {
+      any earlier in attempts[..done] { submissions[earlier].segment() == number }
+    }
+
     (number, text) = piece(submissions[at])
     if words.get_or_insert(number, text) != text { return true }
   }
@@ -171,10 +211,15 @@ fn consecutive_texts(submissions: [Submission], attempts: [Size]) -> List<Group>
     }
   }
 
+  claim if result is some(texts) {
+    every each in texts { has_one_wording(submissions, each.attempts) }
+  }
+
   stretches = attempts.chunks_by(at => submissions[at].connection).list()
   var texts = List<Group>()
   var left_over = Map<(u8, List<u8>), Int>()  // The connection on which each was never accepted.
   for done, stretch in stretches {
+    invariant every each in texts { has_one_wording(submissions, each.attempts) }
     invariant every one: Size {
       times_grouped(texts, one) == stretches[..done].sum(run => run.count(member => member == one))
     }
@@ -182,6 +227,25 @@ fn consecutive_texts(submissions: [Submission], attempts: [Size]) -> List<Group>
     var next = 1
     var to_retry = Map<(u8, List<u8>), Size>()  // The text that each is a segment of.
     for position, at in stretch {
+      invariant every each in texts { has_one_wording(submissions, each.attempts) }
+      invariant every each in texts {
+        every member in each.attempts { member < submissions.size }
+      }
+
+      invariant next >= 1
+      invariant if next > 1 {
+        texts.size > 0 and every member in texts[texts.size - 1].attempts {
+          submissions[member].segment() < next
+        }
+      }
+
+      invariant every owed, owner in to_retry {
+        owner < texts.size and any member in texts[owner].attempts {
+          submissions[member].segment() == owed.0
+            and submissions[member].content?.user_data == owed.1
+        }
+      }
+
       invariant every one: Size {
         times_grouped(texts, one)
           == stretches[..done].sum(run => run.count(member => member == one))
