@@ -41,7 +41,8 @@ SPEC.md is a brief, so these were decided without the owner.
 
 **Multipart texts**
 - Segments belong together if they have the same carrier, sender, recipient, reference and total.
-- A segment that's sent more than once has arrived if any attempt did.
+- A segment that's sent more than once has arrived if any attempt did. Otherwise it's `pending` if
+  any attempt is, or else `unresolved` if any is. It's `failed` only if they all failed.
 - Texts that share a reference are told apart if each was sent in order on one connection. This
   assumes that two of them aren't being sent to one phone at the same time.
 - Otherwise, segments that have one number and different words make a single `unresolved` message,

@@ -65,6 +65,10 @@ pub fn group(submissions: [Submission]) -> List<Group> {
     each.is_tangled or has_one_wording(submissions, each.attempts)
   }
 
+  claim every each in result {
+    every at in each.attempts { belongs_in_message(submissions[at]) }
+  }
+
   // No submission is lost, or is in two texts.
   claim every at: Size {
     times_grouped(result, at) == Int(at < submissions.size and belongs_in_message(submissions[at]))

@@ -36,11 +36,95 @@ spec fn is_confirmed(submissions: [Submission], receipts: [Receipt], group: Grou
   }
 }
 
+// One of the group's attempts at segment `number` has an outcome that's among `wanted`.
+spec fn has_outcome(
+  submissions: [Submission],
+  settled: [Outcome],
+  group: Group,
+  number: Int,
+  wanted: [Outcome],
+) -> Bool {
+  any at in group.attempts {
+    submissions.get(at)?.segment() == number
+      and settled.get(at) is some(outcome)
+      and wanted.has(outcome)
+  }
+}
+
+// The rule for a segment. It has failed only if no attempt at it may have arrived.
+spec fn status_of_segment(
+  submissions: [Submission],
+  settled: [Outcome],
+  group: Group,
+  number: Int,
+) -> Status {
+  doubts: List<Outcome> = [:conflicting, :unknown, :ambiguous, :unusable_id, :unanswered]
+  if has_outcome(submissions, settled, group, number, [:delivered]) { return :delivered }
+  if has_outcome(submissions, settled, group, number, [:pending]) { return :pending }
+  if has_outcome(submissions, settled, group, number, doubts) { return :unresolved }
+  if has_outcome(submissions, settled, group, number, [:failed, :rejected]) { return :failed }
+  :incomplete
+}
+
+// One of the first `count` segments has this status.
+spec fn has_segment(
+  submissions: [Submission],
+  settled: [Outcome],
+  group: Group,
+  count: Int,
+  status: Status,
+) -> Bool {
+  any number in 1..=count {
+    status_of_segment(submissions, settled, group, number) == status
+  }
+}
+
+// The rule for a text of `count` segments, which is the table in README.md.
+pub spec fn status_of_text(
+  submissions: [Submission],
+  settled: [Outcome],
+  group: Group,
+  count: Int,
+) -> Status {
+  if group.is_tangled { return :unresolved }
+  if has_segment(submissions, settled, group, count, :failed) { return :failed }
+  if has_segment(submissions, settled, group, count, :unresolved) { return :unresolved }
+  if has_segment(submissions, settled, group, count, :incomplete) { return :incomplete }
+  if has_segment(submissions, settled, group, count, :pending) { return :pending }
+  :delivered
+}
+
+// There's a segment of which the carrier refused each attempt, or said that it didn't arrive.
+pub spec fn is_lost(submissions: [Submission], receipts: [Receipt], group: Group) -> Bool {
+  any part in group.attempts {
+    part < submissions.size and every at in group.attempts {
+      if submissions.get(at) is some(attempt) and attempt.segment() == submissions[part].segment() {
+        not outcomes.is_told(submissions, receipts, at, :success)
+          and (attempt.answer is :rejected(_)
+            or outcomes.is_told(submissions, receipts, at, :failure))
+      }
+    }
+  }
+}
+
 pub fn follow(submissions: [Submission], receipts: [Receipt]) -> Findings {
   // Nobody is told that a text arrived unless each segment that any part of it announces has a
   // successful receipt, which fits that segment and no other submission.
   claim every message in result.messages {
     if message.status == :delivered { is_confirmed(submissions, receipts, message.group) }
+  }
+
+  // Nobody is told that a text failed, and so sends it again, while it may have arrived.
+  claim every message in result.messages {
+    if message.status == :failed { is_lost(submissions, receipts, message.group) }
+  }
+
+  claim every message in result.messages {
+    message.status
+        == status_of_text(submissions, result.ledger.outcomes, message.group, message.segment_count)
+      and every at in message.group.attempts {
+        submissions[at].segment_count() == message.segment_count
+      }
   }
 
   ledger = outcomes.settle(submissions, receipts)
@@ -70,6 +154,10 @@ fn judge(submissions: [Submission], settled: [Outcome], group: Group) -> Message
       has_arrived(submissions, settled, group, number)
     })
 
+  claim result.segment_count == 1
+    or any at in group.attempts { submissions[at].segment_count() == result.segment_count }
+  claim result.status == status_of_text(submissions, settled, group, result.segment_count)
+
   var segment_count: u8 = 1
   for at in group.attempts {
     segment_count = max(segment_count, submissions[at].segment_count())
@@ -93,6 +181,7 @@ fn segment_status(
   number: Int,
 ) -> Status {
   claim (result == :delivered) == has_arrived(submissions, settled, group, number)
+  claim result == status_of_segment(submissions, settled, group, number)
 
   var best = Status.incomplete
   for at in group.attempts {

@@ -50,6 +50,33 @@ test "a segment that's refused and sent again can still arrive" {
   expect statuses([first, segment(2, 2, 2), refusal, retry, receipt("3")]) == [:delivered]
 }
 
+fn attempt(sequence: u32, fate: Str) -> List<u8> {
+  segment(sequence, 2, 2) + match fate {
+    "rejected" => reject(sequence)
+    "unanswered" => []
+    else => accept(sequence, "{sequence}") + receipt("{sequence}", fate)
+  }
+}
+
+// The status of a text whose first segment arrived, and whose second was sent twice.
+fn sent_twice(one: Str, other: Str) -> List<Status> {
+  first = segment(1, 1, 2) + accept(1, "1") + receipt("1")
+  found = statuses([first, attempt(2, one), attempt(3, other)])
+  expect statuses([first, attempt(2, other), attempt(3, one)]) == found
+  found
+}
+
+test sent_twice {
+  "EXPIRED", "rejected"    => [:failed]
+  "EXPIRED", "UNKNOWN"     => [:unresolved]
+  "rejected", "unanswered" => [:unresolved]
+  "EXPIRED", "ENROUTE"     => [:pending]
+  "unanswered", "ENROUTE"  => [:pending]
+  "EXPIRED", "DELIVRD"     => [:delivered]
+  "UNKNOWN", "DELIVRD"     => [:delivered]
+  "ENROUTE", "DELIVRD"     => [:delivered]
+}
+
 test "halves of two texts don't make a delivered one" {
   pdus = [
     segment(1, 1, 2, "A") + accept(1, "1") + receipt("1"),

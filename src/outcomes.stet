@@ -34,6 +34,30 @@ pub spec fn is_told(
   }
 }
 
+// Some receipt fits the submission at `at`, and another submission too.
+spec fn is_disputed(submissions: [Submission], receipts: [Receipt], at: Int) -> Bool {
+  any receipt in receipts {
+    matching.fits(submissions, at, receipt.keys)
+      and not matching.fits_alone(submissions, at, receipt.keys)
+  }
+}
+
+// The rule for a submission's outcome.
+pub spec fn outcome_of(submissions: [Submission], receipts: [Receipt], at: Int) -> Outcome {
+  submission = submissions.get(at) else return :unanswered
+  arrived = is_told(submissions, receipts, at, :success)
+  failed = is_told(submissions, receipts, at, :failure)
+  if arrived and failed { return :conflicting }
+  if arrived { return :delivered }
+  if failed { return :failed }
+  if is_told(submissions, receipts, at, :unclear) { return :unknown }
+  if submission.answer is :unanswered { return :unanswered }
+  if submission.answer is :throttled { return :throttled }
+  if submission.answer is :rejected(_) { return :rejected }
+  if submission.answer is :contested or is_disputed(submissions, receipts, at) { return :ambiguous }
+  if submission.keys.size == 0 { :unusable_id } else { :pending }
+}
+
 pub fn settle(submissions: [Submission], receipts: [Receipt]) -> Ledger {
   claim result.outcomes.size == submissions.size and result.credited.size == submissions.size
 
@@ -54,6 +78,8 @@ pub fn settle(submissions: [Submission], receipts: [Receipt]) -> Ledger {
       and (outcome == :unknown)
         == (is_told(submissions, receipts, at, :unclear) and not arrived and not failed)
   }
+
+  claim every at, outcome in result.outcomes { outcome == outcome_of(submissions, receipts, at) }
 
   fits = matching.fit_receipts(submissions, receipts)
   credited = credit(fits, submissions.size)
@@ -83,6 +109,12 @@ fn credit(fits: [Fit], submission_count: Size) -> List<List<Size>> {
 }
 
 fn disputed_keys(fits: [Fit], receipts: [Receipt]) -> Set<Key> {
+  claim every key: Key {
+    result.has(key) == any at, fit in fits {
+      fit is :several(_, _) and at < receipts.size and receipts[at].keys.has(key)
+    }
+  }
+
   var disputed = Set<Key>()
   for at, fit in fits {
     if fit is :several(_, _) { disputed.extend(receipts[at].keys) }
