@@ -15,9 +15,14 @@ pub type Connection {
     has_sequence(@submissions, entry.latest, sequence)
       and if entry.rival is some(rival) {
         has_sequence(@submissions, rival, sequence)
+          and @submissions[rival].answer is :contested
           and @submissions[entry.latest].answer is :contested
+      } else {
+        entry.replies_due == 0
+          or (entry.replies_due == 1 and @submissions[entry.latest].keys.size == 0)
       }
   }
+  claim every submission in @submissions { submission.has_earned_keys() }
 
 spec fn has_sequence(submissions: [Submission], at: Int, sequence: u32) -> Bool {
   0 <= at < submissions.size and submissions[at].sequence == sequence
@@ -35,6 +40,7 @@ pub fn Connection.was_given(self, sequence: u32, key: Key) -> Bool {
 }
 
 pub fn Connection.submit(edit self, take submission: Submission) {
+  proved require submission.keys.size == 0
   claim @submissions.size == (old @submissions).size + 1
   claim @awaits(submission.sequence)
 
@@ -62,6 +68,7 @@ pub fn Connection.submit(edit self, take submission: Submission) {
 
 // Returns false if no submission awaits this reply.
 pub fn Connection.reply(edit self, sequence: u32, take answer: Answer, key: Key?) -> Bool {
+  proved require key is none or answer is :accepted(_)
   claim result == (old self).awaits(sequence)
   claim @submissions.size == (old @submissions).size
 

@@ -35,6 +35,8 @@ fn read_profiles(file: cli.File) -> List<Carrier> {
 }
 
 fn read_sessions(inputs: [Input], carriers: [Carrier]) -> Traffic {
+  claim if succeeds { result.is_sound() }
+
   if inputs.last() is not some(:session(_)) {
     fail Refusal { message: "expected --carrier NAME, and then that carrier's session files" }
   }

@@ -20,6 +20,11 @@ pub type Carrier { pub readonly name: Text, pub readonly number: Int, profile: P
 
 // Reads a JSON object that has a profile under each carrier's name.
 pub fn parse(source: [u8]) -> List<Carrier> {
+  // No two carriers have the same number.
+  claim if succeeds {
+    every at, carrier in result { carrier.number == at }
+  }
+
   var carriers = List<Carrier>()
   for name, profile in json.decode_strict<Map<Text, Profile>>(source) {
     carriers.push(Carrier { name, number: carriers.size, profile })

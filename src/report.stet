@@ -179,4 +179,4 @@ fn locate(seen: Traffic, place: Place) -> Location {
   Location { file: seen.files[place.file].name, offset: place.offset }
 }
 
-fn carrier_at(seen: Traffic, place: Place) -> Text { seen.files[place.file].carrier }
+fn carrier_at(seen: Traffic, place: Place) -> Text { seen.files[place.file].carrier.name }

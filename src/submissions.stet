@@ -50,3 +50,8 @@ pub fn Submission.segment_count(self) -> u8 {
 
   if @content is some(content) and content.part is some(part) { part.total } else { 1 }
 }
+
+// No receipt can fit a submission that was refused, or never answered.
+pub spec fn Submission.has_earned_keys(self) -> Bool {
+  @keys.size == 0 or @answer is :accepted(_) | :contested
+}

@@ -4,6 +4,7 @@ import ./connection { Connection }
 import ./fields { Fields, latin1 }
 import ./frames { Frame }
 import ./identifiers { Key }
+import ./matching
 import ./parts { InvalidPart }
 import ./profiles { Carrier }
 import ./receipts { Receipt }
@@ -40,7 +41,7 @@ table command_of(id: u32) -> Command {
   else                       => :unknown
 }
 
-pub data File { name: Text, carrier: Text }
+pub data File { name: Text, carrier: Carrier }
 pub data StrayReply { place: Place, sequence: u32, answer: Answer }
 pub data Problem { place: Place, message: Text }
 
@@ -51,6 +52,41 @@ pub data Traffic {
   stray_replies: List<StrayReply> = [],
   problems: List<Problem> = [],
   closed_connections: Int = 0,
+}
+
+// The number of the carrier that was named for the file.
+pub spec fn carrier_of(files: [File], place: Place) -> Int? {
+  files.get(place.file)?.carrier.number
+}
+
+spec fn is_filed(files: [File], submission: Submission) -> Bool {
+  carrier_of(files, submission.place) is some(carrier)
+    and (submission.content is none or submission.content?.carrier == carrier)
+    and every key in submission.keys { key.carrier == carrier }
+}
+
+// What the report relies on. All that was read is marked with its own file's carrier, and only a
+// submission that may have been accepted has an identifier.
+pub spec fn Traffic.is_sound(self) -> Bool {
+  (every submission in @submissions {
+    is_filed(@files, submission) and submission.has_earned_keys()
+  })
+    and every receipt in @receipts {
+      carrier_of(@files, receipt.place) is some(carrier)
+        and every key in receipt.keys { key.carrier == carrier }
+    }
+}
+
+// A receipt never fits another carrier's submission.
+pub proof fn receipts_keep_to_their_carrier(seen: Traffic) {
+  require seen.is_sound()
+  claim every receipt in seen.receipts {
+    every at, submission in seen.submissions {
+      if matching.fits(seen.submissions, at, receipt.keys) {
+        carrier_of(seen.files, receipt.place) == carrier_of(seen.files, submission.place)
+      }
+    }
+  }
 }
 
 // The connection that's being read. The carrier numbers its own requests, apart from ours.
@@ -104,8 +140,11 @@ pub fn Traffic.add_file(edit self, name: Str, carrier: Carrier, bytes: [u8]) {
       and has_own_replies(bytes, carrier, @submissions[at])
   }
 
+  claim @files == old @files + [File { name, carrier }]
+  claim if (old self).is_sound() { @is_sound() }
+
   file = @files.size
-  @files.push(File { name, carrier: carrier.name })
+  @files.push(File { name, carrier })
   var session = Session {}, offset = 0
   while offset < bytes.size {
     invariant (old @submissions).is_prefix_of(@submissions)
@@ -118,6 +157,10 @@ pub fn Traffic.add_file(edit self, name: Str, carrier: Carrier, bytes: [u8]) {
         and recording.stays_connected(bytes, open.place.offset, offset)
         and has_own_replies(bytes, carrier, open)
     }
+
+    invariant @files == old @files + [File { name, carrier }]
+    invariant if (old self).is_sound() { @is_sound() }
+    invariant every open in session.connection.submissions { is_filed(@files, open) }
 
     place = Place { file, offset }
     frame = frames.first(bytes[offset..]) catch fault {
