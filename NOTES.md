@@ -48,7 +48,8 @@ SPEC.md is a brief, so these were decided without the owner.
 - Otherwise, segments that have one number and different words make a single `unresolved` message,
   marked as tangled.
 - A throttled attempt is `resubmitted` if the same words went to the same phone without being
-  throttled, later on that connection or on any other to that carrier.
+  throttled, later on that connection or on any other to that carrier. The sender has to be the same
+  too, as do a segment's reference and numbers.
 
 **Problems**
 - A bad length ends its file. Other damage loses just that PDU, and a damaged submit_sm is listed as

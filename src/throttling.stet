@@ -7,10 +7,38 @@ pub data Throttled { at: Size, is_resubmitted: Bool }
 // The first and the last submission of some content that weren't throttled.
 data Sends { first: Size, last: Size }
 
+pub spec fn is_throttled_attempt(submission: Submission) -> Bool {
+  submission.content is not none and submission.answer is :throttled
+}
+
+// The same segment went again without being throttled, later or on another connection.
+pub spec fn was_sent_again(submissions: [Submission], at: Size) -> Bool {
+  submissions.get(at) is some(attempt) and any other, retry in submissions {
+    retry.content == attempt.content
+      and retry.answer is not :throttled
+      and (other > at or retry.connection != attempt.connection)
+  }
+}
+
 pub fn attempts(submissions: [Submission]) -> List<Throttled> {
+  claim every at: Size {
+    result.count(found => found.at == at)
+      == Int(at < submissions.size and is_throttled_attempt(submissions[at]))
+  }
+
+  // A segment that the carrier never took isn't passed off as resubmitted.
+  claim every found in result {
+    if found.is_resubmitted { was_sent_again(submissions, found.at) }
+  }
+
   sends = sends_of_throttled(submissions)
   var found = List<Throttled>()
   for at, submission in submissions {
+    invariant every one: Size {
+      found.count(each => each.at == one)
+        == Int(one < at and is_throttled_attempt(submissions[one]))
+    }
+
     if submission.answer is not :throttled { continue }
     content = submission.content else continue
 
@@ -23,7 +51,17 @@ pub fn attempts(submissions: [Submission]) -> List<Throttled> {
   found
 }
 
+spec fn is_send_of(submissions: [Submission], at: Size, content: Content) -> Bool {
+  submissions.get(at) is some(send) and send.content == content and send.answer is not :throttled
+}
+
 fn sends_of_throttled(submissions: [Submission]) -> Map<Content, Sends?> {
+  claim every content, sends in result {
+    if sends is some(sent) {
+      is_send_of(submissions, sent.first, content) and is_send_of(submissions, sent.last, content)
+    }
+  }
+
   var sends = Map<Content, Sends?>()
   for submission in submissions {
     if submission.answer is :throttled and submission.content is some(content) {

@@ -19,3 +19,19 @@ test "an earlier send, another throttled one or another text doesn't count" {
   expect resubmitted([refused, each(submit(2, "Other"), submit(2, to: "234"))]) == [false]
   expect resubmitted([segment(1, 1, 2), throttle(1), segment(2, 2, 2)]) == [false]
 }
+
+test "a segment from another sender, or of another text, isn't a resubmission" {
+  other = each(segment(2, 1, 2, sender: "SHOP"), segment(2, 1, 2, reference: 10))
+  expect resubmitted([segment(1, 1, 2), throttle(1), other]) == [false]
+}
+
+test "a send on another connection counts, even beside an earlier one on this" {
+  refused = submit(1) + throttle(1)
+  taken = submit(2) + accept(2, "7")
+  expect resubmitted([taken, bind(), taken, refused]) == [true]
+  expect resubmitted([taken, refused, bind(), taken]) == [true]
+}
+
+test "a damaged submission that's throttled isn't an attempt" {
+  expect resubmitted([wire.pdu(4, 1, "short"), throttle(1)]) == []
+}
