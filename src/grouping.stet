@@ -12,7 +12,7 @@ pub data Group {
 data Label { carrier: Int, sender: Text, recipient: Text, reference: Reference, total: u8 }
 
 // Both are segments, with the same carrier, sender, recipient, reference and total.
-pub spec fn may_share_text(a: Submission, b: Submission) -> Bool {
+spec fn may_share_text(a: Submission, b: Submission) -> Bool {
   a.content is some(x)
     and b.content is some(y)
     and x.part is some(p)
@@ -25,7 +25,7 @@ pub spec fn may_share_text(a: Submission, b: Submission) -> Bool {
     and p.total > 1
 }
 
-pub spec fn is_one_text(submissions: [Submission], attempts: [Size]) -> Bool {
+spec fn is_one_text(submissions: [Submission], attempts: [Size]) -> Bool {
   every at in attempts {
     at < submissions.size and every other in attempts {
       other < submissions.size
@@ -35,7 +35,7 @@ pub spec fn is_one_text(submissions: [Submission], attempts: [Size]) -> Bool {
 }
 
 // Attempts with one segment number all have the same words, so they're repeats of one another.
-pub spec fn has_one_wording(submissions: [Submission], attempts: [Size]) -> Bool {
+spec fn has_one_wording(submissions: [Submission], attempts: [Size]) -> Bool {
   every at in attempts {
     every other in attempts {
       if submissions.get(at)?.segment() == submissions.get(other)?.segment() {
@@ -49,34 +49,58 @@ pub spec fn belongs_in_message(submission: Submission) -> Bool {
   submission.content is not none and submission.answer is not :throttled
 }
 
-pub spec fn times_grouped(groups: [Group], at: Size) -> Int {
+pub spec fn is_text(submissions: [Submission], group: Group) -> Bool {
+  group.attempts.size > 0
+    and is_one_text(submissions, group.attempts)
+    and (every at in group.attempts { belongs_in_message(submissions[at]) })
+    // Where two texts are seen to be mixed, the group says so.
+    and (group.is_tangled or has_one_wording(submissions, group.attempts))
+}
+
+spec fn times_grouped(groups: [Group], at: Size) -> Int {
   groups.sum(each => each.attempts.count(member => member == at))
 }
 
 // Returns a group for each text, in the order of their first submissions. It leaves out throttled
 // attempts, and submissions whose content isn't known.
 pub fn group(submissions: [Submission]) -> List<Group> {
-  claim every each in result {
-    each.attempts.size > 0 and is_one_text(submissions, each.attempts)
-  }
-
-  // Where two texts are seen to be mixed, the group says so.
-  claim every each in result {
-    each.is_tangled or has_one_wording(submissions, each.attempts)
-  }
-
-  claim every each in result {
-    every at in each.attempts { belongs_in_message(submissions[at]) }
-  }
+  claim every each in result { is_text(submissions, each) }
 
   // No submission is lost, or is in two texts.
   claim every at: Size {
     times_grouped(result, at) == Int(at < submissions.size and belongs_in_message(submissions[at]))
   }
 
+  var groups = group_with_throttled(submissions)
+
+  // Throttled attempts stay until now, because they too can show that a reference was reused.
+  drop_throttled(submissions, edit groups)
+  groups.retain(each => not each.attempts.is_empty())
+  groups.sort_by_int(each => each.attempts[0])
+  groups
+}
+
+fn group_with_throttled(submissions: [Submission]) -> List<Group> {
+  claim every each in result { is_one_text(submissions, each.attempts) }
+  claim every each in result {
+    every at in each.attempts { submissions[at].content is not none }
+  }
+
+  claim every each in result {
+    each.is_tangled or has_one_wording(submissions, each.attempts)
+  }
+
+  claim every at: Size {
+    times_grouped(result, at) == Int(at < submissions.size and submissions[at].content is not none)
+  }
+
   var groups = List<Group>(), by_label = Map<Label, List<Size>>()
   for at, submission in submissions {
     invariant every each in groups { is_one_text(submissions, each.attempts) }
+    invariant every each in groups {
+      every member in each.attempts { submissions[member].content is not none }
+    }
+
     invariant every each in groups {
       each.is_tangled or has_one_wording(submissions, each.attempts)
     }
@@ -102,6 +126,10 @@ pub fn group(submissions: [Submission]) -> List<Group> {
   for done, attempts in labeled {
     invariant every each in groups { is_one_text(submissions, each.attempts) }
     invariant every each in groups {
+      every member in each.attempts { submissions[member].content is not none }
+    }
+
+    invariant every each in groups {
       each.is_tangled or has_one_wording(submissions, each.attempts)
     }
 
@@ -114,18 +142,15 @@ pub fn group(submissions: [Submission]) -> List<Group> {
     groups.append(separate(submissions, attempts))
   }
 
-  // Throttled attempts stay until now, because they too can show that a reference was reused.
-  drop_throttled(submissions, edit groups)
-  groups.retain(each => not each.attempts.is_empty())
-  groups.sort_by_int(each => each.attempts[0])
   groups
 }
 
 fn drop_throttled(submissions: [Submission], edit groups: List<Group>) {
   claim groups.size == (old groups).size
   claim every i, each in groups {
-    each.is_tangled == (old groups)[i].is_tangled
-      and every at in each.attempts { (old groups)[i].attempts.has(at) }
+    each.is_tangled == (old groups)[i].is_tangled and every at in each.attempts {
+      (old groups)[i].attempts.has(at) and submissions[at].answer is not :throttled
+    }
   }
 
   claim every one: Size {

@@ -3,6 +3,7 @@ import cli
 import io
 import json
 import system
+import ./contents { Contents }
 import ./listing { Listing }
 import ./profiles { Carrier }
 import ./report
@@ -63,14 +64,15 @@ fn read_sessions(inputs: [Input], carriers: [Carrier]) -> Traffic {
   seen
 }
 
-fn print_report(seen: Traffic, as_json: Bool) {
+fn print_report(listed: Contents, as_json: Bool) {
   io.with_stdout(add => {
     if as_json {
-      return report.each_entry(seen, entry => add("{json.encode(entry)}\n"))
+      for row in listed.rows { add("{json.encode(report.entry(listed, row))}\n") }
+      return
     }
 
     var listing = Listing()
-    report.each_entry(seen, entry => add(listing.add(entry)))
+    for row in listed.rows { add(listing.add(report.entry(listed, row))) }
     add(listing.summary())
   })
 }
@@ -88,10 +90,14 @@ fn main() -> u8 {
     }
   }
 
-  print_report(seen, options.json) catch e { return complain(3, "the report is incomplete: {e}") }
-  if seen.problems.is_empty() { return 0 }
+  problem_count = seen.problems.size
+  print_report(contents.of(seen), options.json) catch e {
+    return complain(3, "the report is incomplete: {e}")
+  }
+
+  if problem_count == 0 { return 0 }
   complain(
     1,
-    "the sessions have {seen.problems.size.with_noun("problem", "problems")}, listed in the report",
+    "the sessions have {problem_count.with_noun("problem", "problems")}, listed in the report",
   )
 }

@@ -25,7 +25,7 @@ table status_after(outcome: Outcome) -> Status {
 pub data Message { group: Group, segment_count: u8, status: Status }
 pub data Findings { ledger: Ledger, messages: List<Message> }
 
-spec fn is_confirmed(submissions: [Submission], receipts: [Receipt], group: Group) -> Bool {
+pub spec fn is_confirmed(submissions: [Submission], receipts: [Receipt], group: Group) -> Bool {
   every part in group.attempts {
     part < submissions.size and every number in 1..=submissions[part].segment_count() {
       any at in group.attempts {
@@ -107,6 +107,20 @@ pub spec fn is_lost(submissions: [Submission], receipts: [Receipt], group: Group
   }
 }
 
+pub spec fn is_judged(
+  submissions: [Submission],
+  receipts: [Receipt],
+  ledger: Ledger,
+  message: Message,
+) -> Bool {
+  group = message.group
+  grouping.is_text(submissions, group)
+    and (every at in group.attempts { submissions[at].segment_count() == message.segment_count })
+    and message.status == status_of_text(submissions, ledger.outcomes, group, message.segment_count)
+    and (if message.status == :delivered { is_confirmed(submissions, receipts, group) })
+    and if message.status == :failed { is_lost(submissions, receipts, group) }
+}
+
 pub fn follow(submissions: [Submission], receipts: [Receipt]) -> Findings {
   // Nobody is told that a text arrived unless each segment that any part of it announces has a
   // successful receipt, which fits that segment and no other submission.
@@ -119,16 +133,26 @@ pub fn follow(submissions: [Submission], receipts: [Receipt]) -> Findings {
     if message.status == :failed { is_lost(submissions, receipts, message.group) }
   }
 
+  claim outcomes.is_settled(result.ledger, submissions, receipts)
   claim every message in result.messages {
-    message.status
-        == status_of_text(submissions, result.ledger.outcomes, message.group, message.segment_count)
-      and every at in message.group.attempts {
-        submissions[at].segment_count() == message.segment_count
-      }
+    is_judged(submissions, receipts, result.ledger, message)
+  }
+
+  claim every at: Size {
+    result.messages.sum(message => message.group.attempts.count(member => member == at))
+      == Int(at < submissions.size and grouping.belongs_in_message(submissions[at]))
   }
 
   ledger = outcomes.settle(submissions, receipts)
-  messages = grouping.group(submissions).map(group => judge(submissions, ledger.outcomes, group))
+  groups = grouping.group(submissions)
+  var messages = List<Message>()
+  for done, group in groups {
+    invariant messages.size == done
+    invariant every at, message in messages { message.group == groups[at] }
+
+    messages.push(judge(submissions, ledger.outcomes, group))
+  }
+
   Findings { ledger, messages }
 }
 

@@ -1,6 +1,7 @@
 // Compares the whole report with what's known to have happened, on generated sessions.
 import ./profiles
 import ./report { Entry }
+import ./samples { entries_of }
 import ./traffic { Traffic }
 import ./wire
 
@@ -144,13 +145,15 @@ fn actual(files: [File]) -> List<Text> {
     seen.add_file("f", carriers[if file.is_mtn { 0 } else { 1 }], file.encode())
   }
 
-  report.each_entry(seen, entry => match entry {
-    :message(it) => words.push("{it.status.name} {it.submissions.sum(each => each.receipts.size)}")
-    :throttled(_) => words.push("throttled 0")
-    :unmatched_receipt(it) => words.push(it.reason.name)
-    :unmatched_reply(_) => {}
-    :problem(it) => words.push(it.message)
-  })
+  for entry in entries_of(seen) {
+    match entry {
+      :message(it) => words.push("{it.status.name} {it.submissions.sum(one => one.receipts.size)}")
+      :throttled(_) => words.push("throttled 0")
+      :unmatched_receipt(it) => words.push(it.reason.name)
+      :unmatched_reply(_) => {}
+      :problem(it) => words.push(it.message)
+    }
+  }
 
   words.sorted()
 }
@@ -190,10 +193,9 @@ fn entries_for(texts: [(Segment, Segment)]) -> List<Entry> {
   }
 
   carriers = profiles.parse(`{"glo": {"reply": "decimal", "receipt": "decimal"}}`)
-  var seen = Traffic {}, entries = List<Entry>()
+  var seen = Traffic {}
   for bytes in links { seen.add_file("f", carriers[0], bytes) }
-  report.each_entry(seen, entry => entries.push(entry))
-  entries
+  entries_of(seen)
 }
 
 fn delivered_texts(texts: [(Segment, Segment)]) -> List<List<Int>> {

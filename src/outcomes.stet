@@ -58,7 +58,25 @@ pub spec fn outcome_of(submissions: [Submission], receipts: [Receipt], at: Int) 
   if submission.keys.size == 0 { :unusable_id } else { :pending }
 }
 
+pub spec fn Ledger.times_credited(self, submission: Size, receipt: Size) -> Int {
+  if submission < @credited.size { @credited[submission].count(own => own == receipt) } else { 0 }
+}
+
+pub spec fn is_settled(ledger: Ledger, submissions: [Submission], receipts: [Receipt]) -> Bool {
+  ledger.fits.size == receipts.size
+    and ledger.credited.size == submissions.size
+    and ledger.outcomes.size == submissions.size
+    and (every at, fit in ledger.fits { matching.is_right(fit, submissions, receipts[at].keys) })
+    and (every at, outcome in ledger.outcomes { outcome == outcome_of(submissions, receipts, at) })
+    and every at: Size {
+      every receipt: Size {
+        ledger.times_credited(at, receipt) == Int(ledger.fits.get(receipt) == :only(at))
+      }
+    }
+}
+
 pub fn settle(submissions: [Submission], receipts: [Receipt]) -> Ledger {
+  claim is_settled(result, submissions, receipts)
   claim result.outcomes.size == submissions.size and result.credited.size == submissions.size
 
   // A receipt is credited to a submission just when it fits that one alone.
@@ -79,8 +97,6 @@ pub fn settle(submissions: [Submission], receipts: [Receipt]) -> Ledger {
         == (is_told(submissions, receipts, at, :unclear) and not arrived and not failed)
   }
 
-  claim every at, outcome in result.outcomes { outcome == outcome_of(submissions, receipts, at) }
-
   fits = matching.fit_receipts(submissions, receipts)
   credited = credit(fits, submissions.size)
   disputed = disputed_keys(fits, receipts)
@@ -100,8 +116,20 @@ fn credit(fits: [Fit], submission_count: Size) -> List<List<Size>> {
     }
   }
 
+  claim every at, own in result {
+    every receipt: Size {
+      own.count(each => each == receipt) == Int(fits.get(receipt) == :only(at))
+    }
+  }
+
   var credited = List.filled(submission_count, List<Size>())
   for receipt, fit in fits {
+    invariant every at, own in credited {
+      every one: Size {
+        own.count(each => each == one) == Int(one < receipt and fits[one] == :only(at))
+      }
+    }
+
     if fit is :only(at) { credited[at].push(receipt) }
   }
 

@@ -1,10 +1,11 @@
-// Lays out the findings as a list of entries, whose fields are also the JSON output's.
+// Spells out each row of the report as an entry, whose fields are also the JSON output's.
 import json { Json }
-import ./messages { Findings, Message, Status }
-import ./outcomes { Outcome }
+import ./contents { Contents, Row }
+import ./messages { Message, Status }
+import ./outcomes { Ledger, Outcome }
 import ./submissions { Place }
 import ./throttling { Throttled }
-import ./traffic { Traffic }
+import ./traffic { StrayReply, Traffic }
 
 pub type Entry =
   | message(MessageEntry)
@@ -70,38 +71,24 @@ pub data UnmatchedReply {
 
 pub data ProblemEntry { at: Location, message: Text }
 
-// Passes on one entry at a time, with those of each kind together.
-pub fn each_entry<E>(seen: Traffic, add: fn(Entry) fails E) {
-  findings = messages.follow(seen.submissions, seen.receipts)
-  for message in findings.messages { add(:message(message_entry(seen, findings, message))) }
-
-  for throttled in throttling.attempts(seen.submissions) {
-    add(:throttled(throttled_entry(seen, throttled)))
-  }
-
-  for at in 0..seen.receipts.size {
-    if unmatched_receipt(seen, findings, at) is some(entry) { add(:unmatched_receipt(entry)) }
-  }
-
-  for reply in seen.stray_replies {
-    add(:unmatched_reply(UnmatchedReply {
-      carrier: carrier_at(seen, reply.place),
-      at: locate(seen, reply.place),
-      sequence: reply.sequence,
-      id: reply.answer.id(),
-      command_status: reply.answer.refusal_status(),
-    }))
-  }
-
-  for problem in seen.problems {
-    add(:problem(ProblemEntry { at: locate(seen, problem.place), message: problem.message }))
+pub fn entry(contents: Contents, row: Row) -> Entry {
+  seen = contents.seen
+  match row {
+    :message(message) => :message(message_entry(seen, contents.ledger, message))
+    :throttled(throttled) => :throttled(throttled_entry(seen, throttled))
+    :unmatched_receipt(at) => :unmatched_receipt(unmatched_receipt(seen, contents.ledger, at))
+    :unmatched_reply(at) => :unmatched_reply(unmatched_reply(seen, seen.stray_replies[at]))
+    :problem(at) => {
+      problem = seen.problems[at]
+      :problem(ProblemEntry { at: locate(seen, problem.place), message: problem.message })
+    }
   }
 }
 
-fn message_entry(seen: Traffic, findings: Findings, message: Message) -> MessageEntry {
+fn message_entry(seen: Traffic, ledger: Ledger, message: Message) -> MessageEntry {
   first = seen.submissions[message.group.attempts[0]]
   content = first.content else panic("a group's submissions have content")
-  attempts = message.group.attempts.map(at => attempt(seen, findings, at))
+  attempts = message.group.attempts.map(at => attempt(seen, ledger, at))
   var missing_segments = List<Int>()
   for number in 1..=Int(message.segment_count) {
     if not attempts.any(each => each.segment == number) { missing_segments.push(number) }
@@ -119,16 +106,16 @@ fn message_entry(seen: Traffic, findings: Findings, message: Message) -> Message
   }
 }
 
-fn attempt(seen: Traffic, findings: Findings, at: Size) -> Attempt {
+fn attempt(seen: Traffic, ledger: Ledger, at: Size) -> Attempt {
   submission = seen.submissions[at]
   Attempt {
     segment: submission.segment(),
-    outcome: findings.ledger.outcomes[at],
+    outcome: ledger.outcomes[at],
     at: locate(seen, submission.place),
     sequence: submission.sequence,
     id: submission.answer.id(),
     command_status: submission.answer.refusal_status(),
-    receipts: findings.ledger.credited[at].map(receipt => receipt_entry(seen, receipt)),
+    receipts: ledger.credited[at].map(receipt => receipt_entry(seen, receipt)),
   }
 }
 
@@ -147,14 +134,12 @@ fn throttled_entry(seen: Traffic, throttled: Throttled) -> ThrottledEntry {
   }
 }
 
-// Returns none if the receipt is listed under a message.
-fn unmatched_receipt(seen: Traffic, findings: Findings, at: Int) -> UnmatchedReceipt? {
+fn unmatched_receipt(seen: Traffic, ledger: Ledger, at: Int) -> UnmatchedReceipt {
   receipt = seen.receipts[at]
-  (reason, fits): (Reason, List<Size>) = match findings.ledger.fits[at] {
+  (reason, fits): (Reason, List<Size>) = match ledger.fits[at] {
     :nothing => (if receipt.keys.is_empty() { :unusable_id } else { :no_submission }, [])
     :several(a, b) => (:ambiguous, [a, b])
-    :only(one) if seen.submissions[one].content is none => (:submission_not_read, [one])
-    :only(_) => return none
+    :only(one) => (:submission_not_read, [one])
   }
 
   UnmatchedReceipt {
@@ -162,6 +147,16 @@ fn unmatched_receipt(seen: Traffic, findings: Findings, at: Int) -> UnmatchedRec
     carrier: carrier_at(seen, receipt.place),
     receipt: receipt_entry(seen, at),
     fits: fits.map(one => locate(seen, seen.submissions[one].place)),
+  }
+}
+
+fn unmatched_reply(seen: Traffic, reply: StrayReply) -> UnmatchedReply {
+  UnmatchedReply {
+    carrier: carrier_at(seen, reply.place),
+    at: locate(seen, reply.place),
+    sequence: reply.sequence,
+    id: reply.answer.id(),
+    command_status: reply.answer.refusal_status(),
   }
 }
 

@@ -1,11 +1,7 @@
-import ./samples { of_pdus }
+import ./samples { entries_of, of_pdus }
 import ./wire { accept, receipt, reject, segment, submit, throttle }
 
-fn entries(pdus: [List<u8>]) -> List<Entry> {
-  var all = List<Entry>()
-  each_entry(of_pdus(pdus), entry => all.push(entry))
-  all
-}
+fn entries(pdus: [List<u8>]) -> List<Entry> { entries_of(of_pdus(pdus)) }
 
 fn reasons(pdus: [List<u8>]) -> List<Reason> {
   entries(pdus).filter_map(entry => if entry is :unmatched_receipt(it) { it.reason } else { none })

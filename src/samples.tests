@@ -1,5 +1,7 @@
 // Builds traffic for tests, from sessions with one carrier whose identifiers are all decimal.
+import ./contents
 import ./profiles
+import ./report { Entry }
 import ./traffic { Traffic }
 
 pub fn of_files(files: [List<u8>]) -> Traffic {
@@ -10,3 +12,8 @@ pub fn of_files(files: [List<u8>]) -> Traffic {
 }
 
 pub fn of_pdus(pdus: [List<u8>]) -> Traffic { of_files([pdus.flat_map(pdu => pdu)]) }
+
+pub fn entries_of(seen: Traffic) -> List<Entry> {
+  listed = contents.of(seen)
+  listed.rows.map(row => report.entry(listed, row))
+}

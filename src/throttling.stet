@@ -26,6 +26,10 @@ pub fn attempts(submissions: [Submission]) -> List<Throttled> {
       == Int(at < submissions.size and is_throttled_attempt(submissions[at]))
   }
 
+  claim every found in result {
+    found.at < submissions.size and is_throttled_attempt(submissions[found.at])
+  }
+
   // A segment that the carrier never took isn't passed off as resubmitted.
   claim every found in result {
     if found.is_resubmitted { was_sent_again(submissions, found.at) }
