@@ -71,7 +71,79 @@ pub data UnmatchedReply {
 
 pub data ProblemEntry { at: Location, message: Text }
 
+// The entry says what the row stands for, and leaves out none of its submissions or receipts.
+pub spec fn shows(shown: Entry, contents: Contents, row: Row) -> Bool {
+  seen = contents.seen
+  match (shown, row) {
+    (:message(it), :message(text)) => shows_message(it, seen, contents.ledger, text)
+    (:throttled(it), :throttled(attempt)) => seen.submissions.get(attempt.at) is some(submission)
+      and shows_place(it.at, seen, submission.place)
+      and it.resubmitted == attempt.is_resubmitted
+    (:unmatched_receipt(it), :unmatched_receipt(at)) => shows_receipt(it.receipt, seen, at)
+      and (it.reason == :ambiguous) == (contents.ledger.fits.get(at) is some(:several(_, _)))
+    (:unmatched_reply(it), :unmatched_reply(at)) =>
+      seen.stray_replies.get(at) is some(reply) and shows_place(it.at, seen, reply.place)
+    (:problem(it), :problem(at)) => seen.problems.get(at) is some(problem)
+      and shows_place(it.at, seen, problem.place)
+      and it.message == problem.message
+    else => false
+  }
+}
+
+spec fn shows_message(shown: MessageEntry, seen: Traffic, ledger: Ledger, text: Message) -> Bool {
+  shown.status == text.status
+    and shown.segment_count == text.segment_count
+    and shown.tangled == text.group.is_tangled
+    and (any at in text.group.attempts {
+      seen.submissions.get(at) is some(submission)
+        and submission.content is some(content)
+        and seen.files.get(submission.place.file)?.carrier.name == shown.carrier
+        and content.sender == shown.sender
+        and content.recipient == shown.recipient
+    })
+    and any order: List<Size> {
+      is_permutation(order, text.group.attempts)
+        and shown.submissions.size == order.size
+        and every i, at in order { shows_attempt(shown.submissions[i], seen, ledger, at) }
+    }
+}
+
+spec fn shows_attempt(shown: Attempt, seen: Traffic, ledger: Ledger, at: Size) -> Bool {
+  seen.submissions.get(at) is some(submission)
+    and ledger.credited.get(at) is some(own)
+    and shows_place(shown.at, seen, submission.place)
+    and shown.segment == submission.segment()
+    and ledger.outcomes.get(at) == shown.outcome
+    and shown.receipts.size == own.size
+    and every i, receipt in own { shows_receipt(shown.receipts[i], seen, receipt) }
+}
+
+spec fn shows_receipt(shown: ReceiptEntry, seen: Traffic, at: Size) -> Bool {
+  seen.receipts.get(at) is some(receipt)
+    and shows_place(shown.at, seen, receipt.place)
+    and shown.id == receipt.id
+    and shown.state == receipt.state
+    and shown.error == receipt.error
+}
+
+spec fn shows_place(shown: Location, seen: Traffic, place: Place) -> Bool {
+  seen.files.get(place.file)?.name == shown.file and shown.offset == place.offset
+}
+
 pub fn entry(contents: Contents, row: Row) -> Entry {
+  claim shows(result, contents, row)
+
+  // The status that goes out is the one that was proved.
+  claim if contents.rows.has(row) and row is :message(text) and result is :message(shown) {
+    spec seen = contents.seen
+    (if shown.status == :delivered {
+      messages.is_confirmed(seen.submissions, seen.receipts, text.group)
+    })
+      and if shown.status == :failed {
+        messages.is_lost(seen.submissions, seen.receipts, text.group)
+      }
+  }
+
   seen = contents.seen
   match row {
     :message(message) => :message(message_entry(seen, contents.ledger, message))
@@ -86,9 +158,12 @@ pub fn entry(contents: Contents, row: Row) -> Entry {
 }
 
 fn message_entry(seen: Traffic, ledger: Ledger, message: Message) -> MessageEntry {
+  claim shows_message(result, seen, ledger, message)
+
   first = seen.submissions[message.group.attempts[0]]
   content = first.content else panic("a group's submissions have content")
-  attempts = message.group.attempts.map(at => attempt(seen, ledger, at))
+  in_order = message.group.attempts.sorted_by(at => seen.submissions[at].segment())
+  attempts = in_order.map(at => attempt(seen, ledger, at))
   var missing_segments = List<Int>()
   for number in 1..=Int(message.segment_count) {
     if not attempts.any(each => each.segment == number) { missing_segments.push(number) }
@@ -102,11 +177,13 @@ fn message_entry(seen: Traffic, ledger: Ledger, message: Message) -> MessageEntr
     segment_count: message.segment_count,
     missing_segments,
     tangled: message.group.is_tangled,
-    submissions: attempts.sorted_by(each => each.segment),
+    submissions: attempts,
   }
 }
 
 fn attempt(seen: Traffic, ledger: Ledger, at: Size) -> Attempt {
+  claim shows_attempt(result, seen, ledger, at)
+
   submission = seen.submissions[at]
   Attempt {
     segment: submission.segment(),
@@ -134,7 +211,7 @@ fn throttled_entry(seen: Traffic, throttled: Throttled) -> ThrottledEntry {
   }
 }
 
-fn unmatched_receipt(seen: Traffic, ledger: Ledger, at: Int) -> UnmatchedReceipt {
+fn unmatched_receipt(seen: Traffic, ledger: Ledger, at: Size) -> UnmatchedReceipt {
   receipt = seen.receipts[at]
   (reason, fits): (Reason, List<Size>) = match ledger.fits[at] {
     :nothing => (if receipt.keys.is_empty() { :unusable_id } else { :no_submission }, [])
@@ -160,7 +237,7 @@ fn unmatched_reply(seen: Traffic, reply: StrayReply) -> UnmatchedReply {
   }
 }
 
-fn receipt_entry(seen: Traffic, at: Int) -> ReceiptEntry {
+fn receipt_entry(seen: Traffic, at: Size) -> ReceiptEntry {
   receipt = seen.receipts[at]
   ReceiptEntry {
     at: locate(seen, receipt.place),
