@@ -1,37 +1,63 @@
 // Writes the report's entries for a person to read.
 import printf
+import ./contents { Contents, Row }
 import ./messages { Status }
 import ./report { Attempt, Entry, Location, MessageEntry, ReceiptEntry, ThrottledEntry }
 
-pub type Listing { heading: Text = "", counts: Map<Status, Int> = Map() }
+table heading(row: Row) -> Str {
+  :message(_)           => "Messages"
+  :throttled(_)         => "Throttled attempts"
+  :unmatched_receipt(_) => "Unmatched receipts"
+  :unmatched_reply(_)   => "Unmatched replies"
+  :problem(_)           => "Problems"
+}
 
-pub fn Listing.new() -> Listing { Listing {} }
+// Returns the lines of the row at `at`, after a heading if it's the first of its kind.
+pub fn of_row(contents: Contents, at: Int) -> Text {
+  claim result.ends_with(indented(describe(report.entry(contents, contents.rows[at]))))
 
-// Returns the entry's lines, after a heading if it's the first of its kind.
-pub fn Listing.add(edit self, entry: Entry) -> Text {
-  if entry is :message(message) { @counts.increment(message.status) }
-  (heading, lines) = describe(entry)
+  row = contents.rows[at]
+  lines = indented(describe(report.entry(contents, row)))
+  if at == 0 { return "{heading(row)}\n{lines}" }
+  if heading(contents.rows[at - 1]) == heading(row) { lines } else { "\n{heading(row)}\n{lines}" }
+}
+
+// Addresses and identifiers come from outside, and could hold line breaks or terminal escapes.
+fn indented(lines: [Text]) -> Text {
+  claim result.bytes == lines.flat_map(line => "  {printf.replace_control_chars(line)}\n".bytes)
+
   var text = ""
-  if heading != @heading {
-    text = if @heading.is_empty() { "{heading}\n" } else { "\n{heading}\n" }
-    @heading = heading
-  }
-
-  // Addresses and identifiers come from outside, and could hold line breaks or terminal escapes.
   for line in lines { text.add("  {printf.replace_control_chars(line)}\n") }
   text
 }
 
-pub fn Listing.summary(self) -> Text {
-  counts = Status.all.map(status => "{@counts.get(status) else 0} {status.name}").join(", ")
-  gap = if @heading.is_empty() { "" } else { "\n" }
-  "{gap}{@counts.values().sum().with_noun("message", "messages")}: {counts}\n"
+pub fn summary(rows: [Row]) -> Text {
+  counts = Status.all.map(status => {
+    "{rows.count(row => row is :message(message) and message.status == status)} {status.name}"
+  })
+
+  total = rows.count(row => row is :message(_))
+  gap = if rows.is_empty() { "" } else { "\n" }
+  "{gap}{total.with_noun("message", "messages")}: {counts.join(", ")}\n"
 }
 
-fn describe(entry: Entry) -> (Text, List<Text>) {
+fn describe(entry: Entry) -> List<Text> {
+  // A message's first word is its status, and each of its submissions and receipts has a line.
+  claim if entry is :message(message) {
+    result.size > 0
+      and result[0].starts_with("{message.status.name} ")
+      and result.size
+        == 1
+          + Int(message.tangled)
+          + message.missing_segments.size
+          + message.submissions.sum(attempt => 1 + attempt.receipts.size)
+  } else {
+    result.size == 1
+  }
+
   match entry {
-    :message(message) => ("Messages", message_lines(message))
-    :throttled(throttled) => ("Throttled attempts", [throttled_line(throttled)])
+    :message(message) => message_lines(message)
+    :throttled(throttled) => [throttled_line(throttled)]
     :unmatched_receipt(unmatched) => {
       fits = unmatched.fits.map(at => place(at)).join(" and ")
       reason = match unmatched.reason {
@@ -41,13 +67,13 @@ fn describe(entry: Entry) -> (Text, List<Text>) {
         :submission_not_read => "its submission is missing or damaged, see {fits}"
       }
 
-      ("Unmatched receipts", ["{unmatched.carrier}  {receipt_line(unmatched.receipt)}  {reason}"])
+      ["{unmatched.carrier}  {receipt_line(unmatched.receipt)}  {reason}"]
     }
     :unmatched_reply(reply) => {
       details = exchange(reply.at, reply.sequence, reply.id, reply.command_status)
-      ("Unmatched replies", ["{reply.carrier}  {details}"])
+      ["{reply.carrier}  {details}"]
     }
-    :problem(problem) => ("Problems", ["{place(problem.at)}  {problem.message}"])
+    :problem(problem) => ["{place(problem.at)}  {problem.message}"]
   }
 }
 

@@ -4,9 +4,8 @@ import io
 import json
 import system
 import ./contents { Contents }
-import ./listing { Listing }
+import ./output
 import ./profiles { Carrier }
-import ./report
 import ./traffic { Traffic }
 
 // Says which texts arrived, from recorded SMPP sessions. For example:
@@ -65,16 +64,7 @@ fn read_sessions(inputs: [Input], carriers: [Carrier]) -> Traffic {
 }
 
 fn print_report(listed: Contents, as_json: Bool) {
-  io.with_stdout(add => {
-    if as_json {
-      for row in listed.rows { add("{json.encode(report.entry(listed, row))}\n") }
-      return
-    }
-
-    var listing = Listing()
-    for row in listed.rows { add(listing.add(report.entry(listed, row))) }
-    add(listing.summary())
-  })
+  if as_json { output.print_json(listed) } else { output.print_listing(listed) }
 }
 
 fn complain(exit_code: u8, message: Str) -> u8 {
@@ -82,6 +72,17 @@ fn complain(exit_code: u8, message: Str) -> u8 {
 }
 
 fn main() -> u8 {
+  // A problem in the sessions, or a report that wasn't all printed, shows in the exit code.
+  claim if result == 0 { print_report returned _ }
+  claim if result == 0 {
+    every read_sessions(_, _) returned seen { seen.problems.size == 0 }
+  }
+
+  // What's printed is the report on all that was read.
+  claim before print_report(listed, _) {
+    last read_sessions(_, _) returned seen and identical(listed.seen, seen)
+  }
+
   options = cli.read<Options>("receipt-matcher") catch e { return cli.report(e) }
   seen = read_sessions(options.inputs, read_profiles(options.profiles)) catch e {
     return match e {

@@ -80,6 +80,56 @@ test "the listing has a section for each kind of entry" with scenarios {
   })
 }
 
+test "the listing explains a tangled text, and each receipt that it can't use" with scenarios {
+  session = concat([
+    segment(1, 1, 2, "A") + segment(2, 1, 2, "B"),
+    accept(9, "7") + receipt("7") + receipt("7f"),
+  ])
+  expected = """
+    Messages
+      unresolved  glo  BANK -> 2348031234567
+        these are segments of several texts that share a reference
+        1/2 unanswered  day@0 seq 1
+        1/2 unanswered  day@76 seq 2
+        2/2 missing
+
+    Unmatched receipts
+      glo  day@170 id 7 stat DELIVRD err 000  its submission is missing or damaged, see day@152
+      glo  day@354 id 7f stat DELIVRD err 000  has no identifier in the profile's notation
+
+    Unmatched replies
+      glo  day@152 seq 9 id 7
+
+    1 message: 0 delivered, 0 pending, 0 incomplete, 1 unresolved, 0 failed
+    """
+  with_tool(() => {
+    write_file("day", session)
+    expect run_command("-p p.json -c glo day") == CommandResult { stdout: "{expected}\n" }
+  })
+}
+
+test "each of the other kinds of entry is a line of JSON" with scenarios {
+  session = concat([segment(1, 2, 3), throttle(1), receipt("7"), reject(9), wire.pdu(0x99, 1)])
+  expected = [
+    `{"kind":"throttled","carrier":"glo","sender":"BANK","recipient":"2348031234567",`
+      + `"segment":2,"segment_count":3,"at":{"file":"day","offset":0},"sequence":1,`
+      + `"resubmitted":false}`,
+    `{"kind":"unmatched_receipt","reason":"no_submission","carrier":"glo",`
+      + `"receipt":{"at":{"file":"day","offset":96},"id":"7","state":"DELIVRD","error":"000"},`
+      + `"fits":[]}`,
+    `{"kind":"unmatched_reply","carrier":"glo","at":{"file":"day","offset":280},"sequence":9,`
+      + `"command_status":11}`,
+    `{"kind":"problem","at":{"file":"day","offset":296},`
+      + `"message":"0x00000099 isn't an SMPP 3.4 command"}`,
+  ]
+  with_tool(() => {
+    write_file("empty", "")
+    write_file("day", session)
+    run = run_command("--json -p p.json -c mtn empty -c glo day")
+    expect run.exit_code == 1 and run.stdout == "{expected.join("\n")}\n"
+  })
+}
+
 test "an address can't forge a line of the listing" with scenarios {
   with_tool(() => {
     write_file("odd", submit(1, to: "1\n  delivered\u{1b}[2J"))

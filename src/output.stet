@@ -1,0 +1,40 @@
+// Prints the report.
+import io
+import json
+import ./contents { Contents, Row }
+import ./listing
+import ./report
+
+fn json_line(contents: Contents, row: Row) -> Text {
+  "{json.encode(report.entry(contents, row))}\n"
+}
+
+pub fn print_json(contents: Contents) {
+  // It prints each row's entry once, and nothing else.
+  claim if succeeds {
+    io.printed() == contents.rows.flat_map(row => json_line(contents, row).bytes)
+  }
+
+  io.with_stdout(add => for row in contents.rows { add(json_line(contents, row)) })
+}
+
+pub fn print_listing(contents: Contents) {
+  // It prints each row's lines once, and then the totals.
+  claim if succeeds {
+    io.printed()
+      == range_list(0, contents.rows.size).flat_map(at => listing.of_row(contents, at).bytes)
+        + listing.summary(contents.rows).bytes
+  }
+
+  print_rows(contents)
+  io.with_stdout(add => add(listing.summary(contents.rows)))
+}
+
+fn print_rows(contents: Contents) {
+  claim if succeeds {
+    io.printed()
+      == range_list(0, contents.rows.size).flat_map(at => listing.of_row(contents, at).bytes)
+  }
+
+  io.with_stdout(add => for at in 0..contents.rows.size { add(listing.of_row(contents, at)) })
+}
