@@ -1,7 +1,7 @@
 // Pairs replies with submissions by their sequence numbers. Each connection is a value of its own,
 // and sees no other's submissions, so a sequence number can't match across connections.
 import ./identifiers { Key }
-import ./submissions { Answer, Submission }
+import ./submissions { Answer, Place, Submission, texts_at }
 
 // The latest submission under one sequence number. If the number was used again before it was
 // answered, `rival` is the use before, and a reply could be for either until each has had one.
@@ -43,6 +43,9 @@ pub fn Connection.submit(edit self, take submission: Submission) {
   proved require submission.keys.size == 0
   claim @submissions.size == (old @submissions).size + 1
   claim @awaits(submission.sequence)
+  claim every place: Place {
+    texts_at(@submissions, place) == texts_at(old @submissions + [submission], place)
+  }
 
   // Submissions are only changed by being contested, and only if their number is still awaited.
   claim every at, before in old @submissions + [submission] {
@@ -71,6 +74,9 @@ pub fn Connection.reply(edit self, sequence: u32, take answer: Answer, key: Key?
   proved require key is none or answer is :accepted(_)
   claim result == (old self).awaits(sequence)
   claim @submissions.size == (old @submissions).size
+  claim every place: Place {
+    texts_at(@submissions, place) == texts_at(old @submissions, place)
+  }
 
   // A reply changes only submissions that have its sequence number.
   claim every at, before in old @submissions {

@@ -16,6 +16,25 @@ pub spec fn is_whole(bytes: [u8], at: Int) -> Bool {
   0 <= at and 16 <= length_at(bytes, at) <= bytes.size - at
 }
 
+// Where the length prefixes stop, starting at `from`. In a whole file, that's its end.
+pub spec fn end_of_pdus(bytes: [u8], from: Int) -> Int {
+  decreases bytes.size - from
+
+  if is_whole(bytes, from) { end_of_pdus(bytes, from + length_at(bytes, from)) } else { from }
+}
+
+// The length prefixes lead from `from` to a whole PDU at `at`.
+pub spec fn leads_to_pdu(bytes: [u8], from: Int, at: Int) -> Bool {
+  decreases bytes.size - from
+  claim if result { from <= at < bytes.size }
+
+  is_whole(bytes, from) and (from == at or leads_to_pdu(bytes, from + length_at(bytes, from), at))
+}
+
+pub spec fn body_at(bytes: [u8], at: Int) -> [u8] {
+  if is_whole(bytes, at) { bytes[at + 16..at + length_at(bytes, at)] } else { [] }
+}
+
 // This is a bind_receiver, a bind_transmitter, a bind_transceiver or an unbind_resp.
 pub spec fn begins_connection(command: Int) -> Bool {
   command == 0x01 or command == 0x02 or command == 0x09 or command == 0x8000_0006

@@ -55,3 +55,8 @@ pub fn Submission.segment_count(self) -> u8 {
 pub spec fn Submission.has_earned_keys(self) -> Bool {
   @keys.size == 0 or @answer is :accepted(_) | :contested
 }
+
+// How many submissions with content come from the PDU at `place`.
+pub spec fn texts_at(submissions: [Submission], place: Place) -> Int {
+  submissions.count(each => each.place == place and each.content is not none)
+}

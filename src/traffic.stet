@@ -1,4 +1,6 @@
 // Reads session files, and gathers the submissions, replies and receipts that are in them.
+part traffic_rules
+
 import cursor
 import ./connection { Connection }
 import ./fields { Fields, latin1 }
@@ -9,7 +11,7 @@ import ./parts { InvalidPart }
 import ./profiles { Carrier }
 import ./receipts { Receipt }
 import ./recording
-import ./submissions { Answer, Content, Place, Submission, throttled_status }
+import ./submissions { Answer, Content, Place, Submission, texts_at, throttled_status }
 
 type Command =
   | bind
@@ -92,75 +94,68 @@ pub proof fn receipts_keep_to_their_carrier(seen: Traffic) {
 // The connection that's being read. The carrier numbers its own requests, apart from ours.
 type Session { connection: Connection = Connection(), carrier_requests: Set<u32> = Set() }
 
-// The PDU at `at` has the submission's sequence number, and is on the same connection.
-spec fn can_answer(bytes: [u8], at: Int, submission: Submission) -> Bool {
-  recording.is_whole(bytes, at)
-    and recording.sequence_at(bytes, at) == submission.sequence
-    and recording.stays_connected(bytes, submission.place.offset, at)
-}
-
-// A submit_sm_resp gives any of these answers, and a generic_nack only a refusal.
-spec fn gives_answer(bytes: [u8], at: Int, answer: Answer) -> Bool {
-  command = recording.command_at(bytes, at)
-  status = recording.status_at(bytes, at)
-  is_reply = command == 0x8000_0004 or command == 0x8000_0000
-  match answer {
-    :accepted(_) => command == 0x8000_0004 and status == 0
-    :throttled => is_reply and status == 0x58
-    :rejected(code) => is_reply and status == code and status != 0x58
-    :unanswered | :contested => false
-  }
-}
-
-spec fn gives_key(bytes: [u8], at: Int, carrier: Carrier, key: Key) -> Bool {
-  recording.is_whole(bytes, at)
-    and recording.command_at(bytes, at) == 0x8000_0004
-    and recording.status_at(bytes, at) == 0
-    and carrier.reply_key(identifier_in(bytes[at + 16..at + recording.length_at(bytes, at)])) == key
-}
-
-// The submission's answer, and each of its identifiers, came in a reply on its own connection.
-spec fn has_own_replies(bytes: [u8], carrier: Carrier, submission: Submission) -> Bool {
-  (submission.answer is :unanswered | :contested or any at in 0..bytes.size {
-    can_answer(bytes, at, submission) and gives_answer(bytes, at, submission.answer)
-  })
-    and every key in submission.keys {
-      any at in 0..bytes.size {
-        can_answer(bytes, at, submission) and gives_key(bytes, at, carrier, key)
-      }
-    }
-}
-
 pub fn Traffic.add_file(edit self, name: Str, carrier: Carrier, bytes: [u8]) {
+  claim @files == old @files + [File { name, carrier }]
+  claim (old @submissions).is_prefix_of(@submissions)
+  claim (old @receipts).is_prefix_of(@receipts) and (old @problems).is_prefix_of(@problems)
+  claim if (old self).is_sound() { @is_sound() }
+
   // Sequence numbers never match across connections. This file changes no other's submissions, and
   // each of its own is answered only from its own connection.
-  claim (old @submissions).is_prefix_of(@submissions)
   claim every at in (old @submissions).size..@submissions.size {
     @submissions[at].place.file == (old @files).size
       and has_own_replies(bytes, carrier, @submissions[at])
   }
 
-  claim @files == old @files + [File { name, carrier }]
-  claim if (old self).is_sound() { @is_sound() }
+  // No PDU disappears or is read twice, and nothing is made up.
+  claim every offset: Size {
+    spec place = Place { file: (old @files).size, offset }
+    spec before = tally(old self, [], place)
+    spec after = tally(self, [], place)
+    if recording.leads_to_pdu(bytes, 0, offset) {
+      accounts_for(
+        recording.command_at(bytes, offset),
+        recording.body_at(bytes, offset),
+        before,
+        after,
+      )
+    } else {
+      after.texts == before.texts and after.receipts == before.receipts
+    }
+  }
+
+  claim if recording.end_of_pdus(bytes, 0) < bytes.size { @problems.size > (old @problems).size }
 
   file = @files.size
   @files.push(File { name, carrier })
   var session = Session {}, offset = 0
   while offset < bytes.size {
+    invariant @files == old @files + [File { name, carrier }]
     invariant (old @submissions).is_prefix_of(@submissions)
+    invariant (old @receipts).is_prefix_of(@receipts) and (old @problems).is_prefix_of(@problems)
+    invariant if (old self).is_sound() { @is_sound() }
     invariant every at in (old @submissions).size..@submissions.size {
       @submissions[at].place.file == file and has_own_replies(bytes, carrier, @submissions[at])
     }
 
     invariant every open in session.connection.submissions {
-      open.place.file == file
-        and recording.stays_connected(bytes, open.place.offset, offset)
-        and has_own_replies(bytes, carrier, open)
+      is_open(bytes, carrier, file, offset, open) and is_filed(@files, open)
     }
 
-    invariant @files == old @files + [File { name, carrier }]
-    invariant if (old self).is_sound() { @is_sound() }
-    invariant every open in session.connection.submissions { is_filed(@files, open) }
+    invariant recording.end_of_pdus(bytes, offset) == recording.end_of_pdus(bytes, 0)
+    invariant every at in offset..bytes.size {
+      recording.leads_to_pdu(bytes, 0, at) == recording.leads_to_pdu(bytes, offset, at)
+    }
+
+    invariant every at: Size {
+      spec before = tally(old self, [], Place { file, offset: at })
+      spec after = tally(self, session.connection.submissions, Place { file, offset: at })
+      if at < offset and recording.leads_to_pdu(bytes, 0, at) {
+        accounts_for(recording.command_at(bytes, at), recording.body_at(bytes, at), before, after)
+      } else {
+        after == before
+      }
+    }
 
     place = Place { file, offset }
     frame = frames.first(bytes[offset..]) catch fault {
@@ -168,24 +163,62 @@ pub fn Traffic.add_file(edit self, name: Str, carrier: Carrier, bytes: [u8]) {
       break
     }
 
-    prove frames.is_at(frame, bytes, offset)
-    @add_frame(edit session, carrier, place, frame) catch _ {
-      @note(place, "this PDU ends inside one of its fields")
-    }
-
-    prove every open in session.connection.submissions {
-      recording.stays_connected(bytes, open.place.offset, offset + frame.size)
-    } by {
-      recording.connection_goes_on(bytes, open.place.offset, offset)
-    }
-
+    @add_frame(edit session, carrier, place, frame, proof_only(bytes))
     offset += frame.size
   }
 
   @close(edit session)
 }
 
+// `bytes` is the whole file.
 fn Traffic.add_frame(
+  edit self,
+  edit session: Session,
+  carrier: Carrier,
+  place: Place,
+  frame: Frame,
+  bytes: ProofOnly<[u8]>,
+) {
+  proved require frames.is_at(frame, bytes, place.offset)
+  proved require carrier_of(@files, place) == carrier.number
+  proved require every open in session.connection.submissions {
+    is_open(bytes, carrier, place.file, place.offset, open) and is_filed(@files, open)
+  }
+
+  claim @files == old @files
+  claim (old @submissions).is_prefix_of(@submissions)
+  claim (old @receipts).is_prefix_of(@receipts) and (old @problems).is_prefix_of(@problems)
+  claim if (old self).is_sound() { @is_sound() }
+  claim every at in (old @submissions).size..@submissions.size {
+    @submissions[at].place.file == place.file and has_own_replies(bytes, carrier, @submissions[at])
+  }
+
+  claim every open in session.connection.submissions {
+    is_open(bytes, carrier, place.file, place.offset + frame.size, open) and is_filed(@files, open)
+  }
+
+  claim every here: Place {
+    spec before = tally(old self, (old session).connection.submissions, here)
+    spec after = tally(self, session.connection.submissions, here)
+    if here == place {
+      accounts_for(frame.command, frame.body, before, after)
+    } else {
+      after == before
+    }
+  }
+
+  @dispatch(edit session, carrier, place, frame) catch _ {
+    @note(place, "this PDU ends inside one of its fields")
+  }
+
+  prove every open in session.connection.submissions {
+    recording.stays_connected(bytes, open.place.offset, place.offset + frame.size)
+  } by {
+    recording.connection_goes_on(bytes, open.place.offset, place.offset)
+  }
+}
+
+fn Traffic.dispatch(
   edit self,
   edit session: Session,
   carrier: Carrier,
