@@ -11,6 +11,9 @@ SPEC.md is a brief, so these were decided without the owner.
 - **What if two final receipts disagree?** Files have no order, so neither wins. The segment is
   `conflicting`, and its text is `unresolved`.
 - **Is ACCEPTD final?** It's taken as interim, as carriers use it, though SMPP 5.0 calls it final.
+- **What if a receipt's text and its parameter each give a state, and one is unfamiliar?** The
+  segment is `unknown`, since the unfamiliar one may contradict the other. So a carrier that has its
+  own word for DELIVRD gets no text reported as delivered until the program learns that word.
 
 ## Rules that always hold
 1. A text is never reported as delivered unless every one of its segments has a successful receipt.

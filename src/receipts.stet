@@ -1,5 +1,6 @@
 // Reads a delivery receipt, from its optional parameters and from the text that SMPP 3.4's
 // appendix B suggests: "id:255 sub:001 dlvrd:001 ... stat:DELIVRD err:000 text:Hello".
+import codec
 import ./fields { Fields, latin1 }
 import ./identifiers { Key }
 import ./profiles { Carrier }
@@ -43,14 +44,31 @@ pub fn is_receipt(message: Fields) -> Bool {
   kind == final_receipt_type or kind == intermediate_type
 }
 
+// It's a final receipt that gives a state, and each state that it gives is "delivered".
+spec fn says_delivered(message: Fields) -> Bool {
+  code = message.parameter(0x0427) else []
+  word = text_field(message.user_data, "stat")
+  (message.esm_class & 0x3c) != 0x20
+    and (code.size > 0 or word is not none)
+    and (code.size == 0 or code == [2])
+    and if word is some(given) { means_delivered(given) }
+}
+
+spec fn means_delivered(word: Str) -> Bool {
+  word.equals_no_case_ascii("DELIVRD") or word.equals_no_case_ascii("delivered")
+}
+
 pub fn read(message: Fields, carrier: Carrier, place: Place) -> Receipt {
+  claim (result.verdict == :success) == says_delivered(message)
+  claim result.place == place and every key in result.keys { key.carrier == carrier.number }
+
   text_id = text_field(message.user_data, "id")
   parameter_id = parameter_id(message)
   var keys = List<Key>()
   if text_id is some(id) and carrier.receipt_key(id) is some(key) { keys.push(key) }
   if parameter_id is some(id) and carrier.parameter_key(id) is some(key) { keys.push_unique(key) }
 
-  (state, verdict) = judge(parameter_state(message), text_field(message.user_data, "stat"))
+  (state, verdict) = judge(parameter_state(message), text_state(message))
   is_intermediate = (message.esm_class & type_bits) == intermediate_type
   Receipt {
     place,
@@ -62,17 +80,28 @@ pub fn read(message: Fields, carrier: Carrier, place: Place) -> Receipt {
   }
 }
 
+// What one of a receipt's two state fields says.
+data Reading { word: Text, verdict: Verdict }
+
 // Returns the state to show and its verdict, given the message_state parameter and the `stat:`
 // word.
-fn judge(coded: State?, word: Text?) -> (Text?, Verdict) {
-  match (coded, state_named(word else "")) {
+fn judge(coded: Reading?, worded: Reading?) -> (Text?, Verdict) {
+  match (coded, worded) {
     (some(a), some(b)) if a.verdict != b.verdict => ("{a.word}/{b.word}", :unclear)
-    (some(state), _) | (none, some(state)) => (state.word, state.verdict)
-    (none, none) => (word, :unclear)
+    (some(reading), _) | (none, some(reading)) => (reading.word, reading.verdict)
+    (none, none) => (none, :unclear)
   }
 }
 
+fn text_state(message: Fields) -> Reading? {
+  word = try text_field(message.user_data, "stat")
+  state = state_named(word) else return Reading { word, verdict: :unclear }
+  Reading { word: state.word, verdict: state.verdict }
+}
+
 fn state_named(word: Str) -> State? {
+  claim (result?.verdict == :success) == means_delivered(word)
+
   // This isn't SMPP, but is common.
   if word.equals_no_case_ascii("FAILED") { return :undeliverable }
   for state in State.all {
@@ -84,9 +113,15 @@ fn state_named(word: Str) -> State? {
   none
 }
 
-fn parameter_state(message: Fields) -> State? {
-  [code] = try message.parameter(message_state_tag) else return none
-  State.all.first_where(state => state.code == code)
+fn parameter_state(message: Fields) -> Reading? {
+  spec code = message.parameter(0x0427) else []
+  claim (result is none) == (code.size == 0) and (result?.verdict == :success) == (code == [2])
+
+  value = try message.parameter(message_state_tag)
+  if value.is_empty() { return none }
+  state = State.all.first_where(state => value == [state.code])
+    else return Reading { word: "0x{codec.hex(value)}", verdict: :unclear }
+  Reading { word: state.word, verdict: state.verdict }
 }
 
 fn parameter_id(message: Fields) -> Text? {

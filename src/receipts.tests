@@ -66,6 +66,21 @@ test "a receipt that contradicts itself is unclear" {
   expect receipt("id:1 stat:UNDELIV", wire.parameter(0x0427, [3])).verdict == :failure
 }
 
+test "an unfamiliar state is unclear, even beside one that says delivered" {
+  worded = receipt("id:1 stat:NOTDELIV", wire.parameter(0x0427, [2]))
+  expect worded.verdict == :unclear and worded.state == "DELIVRD/NOTDELIV"
+  coded = receipt("id:1 stat:DELIVRD", wire.parameter(0x0427, [0x55]))
+  expect coded.verdict == :unclear and coded.state == "0x55/DELIVRD"
+  expect receipt("id:1 stat:DELIVRD", wire.parameter(0x0427, [0, 5])).verdict == :unclear
+}
+
+test "an empty field or parameter says nothing" {
+  blanks = wire.parameter(0x0427, []) + wire.parameter(0x001e, [0])
+  expect receipt("id:1 stat:DELIVRD", blanks).verdict == :success
+  expect receipt("id: stat:", blanks).id is none
+  expect receipt("id:1 stat:", wire.parameter(0x0427, [2])).verdict == :success
+}
+
 test "an intermediate notification is interim, whatever it says" {
   expect receipt("id:1 stat:{each("DELIVRD", "UNDELIV")}", esm_class: 0x20).verdict == :interim
 }
