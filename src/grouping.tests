@@ -1,10 +1,10 @@
 import ./samples { of_files, of_pdus }
 import ./wire { accept, segment, submit }
 
-// Each word of `plan` is a segment of a two-part text, such as A1, and all have one reference.
-// After it, ! means throttled and ? unanswered. A | begins another connection. Returns the groups'
-// words.
-fn grouped(plan: Str) -> Text {
+// Each word of `plan` is a segment of a text, such as A1, and all have one reference and `total`.
+// After it, ! means throttled, # rejected and ? unanswered. A | begins another connection. Returns
+// the groups' words.
+fn grouped(plan: Str, total: u8 = 2) -> Text {
   var pdus = List<List<u8>>(), words = List<Text>()
   for word in plan.words() {
     if word == "|" {
@@ -14,8 +14,9 @@ fn grouped(plan: Str) -> Text {
 
     words.push(word)
     sequence = u32(words.size)
-    pdus.push(segment(sequence, word[1] - '0', 2, word.first_bytes(2)))
+    pdus.push(segment(sequence, word[1] - '0', total, word.first_bytes(2)))
     if word.ends_with("!") { pdus.push(wire.throttle(sequence)) }
+    if word.ends_with("#") { pdus.push(wire.reject(sequence)) }
     if word.size == 2 { pdus.push(accept(sequence, "{sequence}")) }
   }
 
@@ -48,6 +49,69 @@ test grouped {
   "A1 B1! B2"       => "tangled A1 B2"
   "A1 B2 | A2 B1"   => "tangled A1 B2 A2 B1"
   "A1 B2 | B1"      => "tangled A1 B2 B1"
+  "A1! A2 A1 B1 B2" => "A2 A1, B1 B2"
+  "A1 A2# B1 B2 A2" => "A1 A2# A2, B1 B2"
+  "A1 A2? B1 B2 A2" => "A1 A2? A2, B1 B2"
+  "B1 A2 | A1 A2!"  => "tangled B1 A2 A1"
+}
+
+fn grouped_in_threes(plan: Str) -> Text { grouped(plan, total: 3) }
+
+test grouped_in_threes {
+  "A1 A2 A3 B1 B2 B3"     => "A1 A2 A3, B1 B2 B3"
+  "A1 A2! A3 B1 B2 B3 A2" => "A1 A3 A2, B1 B2 B3"
+  "A1 A2 A3! B1 B2 A3"    => "tangled A1 A2 B1 B2 A3"
+  "A1 A2 | B1 B2 B3"      => "tangled A1 A2 B1 B2 B3"
+}
+
+type Link = Int where 0 <= it <= 2
+type Refusal = throttled | rejected | unanswered
+data Retry { link: Link, is_late: Bool }
+type Attempts = accepted(Link) | refused(Link, Refusal, Retry?)
+type Texts = List<(Attempts, Attempts, Attempts)> where it.size <= 4
+
+// The texts are sent one after another. A late retry waits until they all have been.
+fn plan_for(texts: Texts) -> Text {
+  var links: List<Text> = ["", "", ""], late: List<Text> = ["", "", ""]
+  for at, (first, second, third) in texts {
+    for index, attempts in [first, second, third] {
+      word = "{"ABCD"[at..at + 1]}{index + 1}"
+      match attempts {
+        :accepted(link) => links[link].add("{word} ")
+        :refused(link, refusal, retry) => {
+          links[link].add("{word}{["!", "#", "?"][Int(refusal)]} ")
+          again = retry else continue
+          if again.is_late {
+            late[again.link].add("{word} ")
+          } else {
+            links[again.link].add("{word} ")
+          }
+        }
+      }
+    }
+  }
+
+  [0, 1, 2].map(link => links[link] + late[link]).join("| ")
+}
+
+test "segments of two texts are only ever together in a tangled group" (texts: Texts) {
+  for shown in grouped_in_threes(plan_for(texts)).split(',') {
+    letters = Set.of(shown.words().map(word => word[0]))
+    expect letters.size <= 1 or shown.contains("tangled")
+  }
+}
+
+test "texts that are each sent in order on one connection are told apart" (links: List<Link>) {
+  texts = links.first_items(4).map(link => {
+    sent = Attempts.accepted(link)
+    (sent, sent, sent)
+  })
+
+  shown = grouped_in_threes(plan_for(texts))
+  expect not shown.contains("tangled")
+  for letter in "ABCD"[..texts.size].chars {
+    expect shown.contains("{letter}1 {letter}2 {letter}3")
+  }
 }
 
 test "segments of different texts aren't put together" {
