@@ -15,6 +15,11 @@ test "the text may be in message_payload" {
   expect of_data_message(wire.data_message("a", "b", 0, payload)).user_data == "Hello".bytes
 }
 
+test "message_payload doesn't replace a text that's there" {
+  body = wire.short_message("a", "b", 0, "Hello", wire.parameter(0x0424, "Other"))
+  expect of_short_message(body).user_data == "Hello".bytes
+}
+
 test "a body that ends inside a field or a parameter is refused" {
   whole = wire.short_message("BANK", "234", 0, "Hello")
   expect of_short_message(whole[..each(0..whole.size)]) fails cursor.Error { .. }

@@ -3,6 +3,7 @@ fn spelling(notation: Notation, written: Str) -> Text? { key(0, notation, writte
 test spelling {
   :hex, "00FF"                     => "ff"
   :hex, "0xfF"                     => "ff"
+  :hex, "0XFF"                     => "ff"
   :hex, "10"                       => "10"
   :hex, "000"                      => "0"
   :decimal, "0000000255"           => "ff"

@@ -16,6 +16,8 @@ test verdict_of {
   "Delivered" => :success
   "ENROUTE"   => :interim
   "ACCEPTD"   => :interim
+  "SCHEDLD"   => :interim
+  "SKIPPED"   => :failure
   "EXPIRED"   => :failure
   "DELETED"   => :failure
   "UNDELIV"   => :failure
@@ -53,6 +55,20 @@ test "the parameter's identifier is in the reply's notation" {
   expect receipt("", id).id == "FF" and receipt("", id).spellings() == ["ff"]
   expect receipt("id:255", id).spellings() == ["ff"]
   expect receipt("id:16", id).spellings() == ["10", "ff"]
+  expect receipt("id:16", id).id == "16"
+}
+
+test "a profile can give the parameter a notation of its own" {
+  carriers =
+    profiles.parse(`{"a": {"reply": "hex", "receipt": "hex", "receipt_parameter": "decimal"}}`)
+  body = wire.short_message("234", "BANK", 4, "", wire.parameter(0x001e, "16"))
+  expect read(fields.of_short_message(body), carriers[0], Place { file: 0, offset: 0 }).spellings()
+    == ["10"]
+}
+
+test "a field's label is matched whole and in any case, and its value ends at padding" {
+  found = receipt("smscid:9 ID:1 Stat:DELIVRD\u{0}\u{0}")
+  expect found.id == "1" and found.verdict == :success
 }
 
 test "the customer's own text can't pass for a field" {
@@ -83,6 +99,13 @@ test "an empty field or parameter says nothing" {
 
 test "an intermediate notification is interim, whatever it says" {
   expect receipt("id:1 stat:{each("DELIVRD", "UNDELIV")}", esm_class: 0x20).verdict == :interim
+}
+
+test "only the type bits of esm_class make a receipt" {
+  kind = each(0..16)
+  esm_class = u8(kind * 4 + each(0x00, 0x03, 0x40, 0x80))
+  body = wire.short_message("234", "BANK", esm_class, "id:1 stat:DELIVRD")
+  expect is_receipt(fields.of_short_message(body)) == (kind == 1 or kind == 8)
 }
 
 test "a text from a phone isn't a receipt" {
