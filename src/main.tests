@@ -175,6 +175,7 @@ test "a mistake in the command line prints no report, and exits with 2" with sce
     expect run_command("-p p.json -c mtn x") == refused(`"x": no such file or folder`)
     expect run_command("-p p.json -c nine sent")
       == refused("there's no profile for the carrier nine")
+    expect run_command("-p p.json -c mt sent") == refused("there's no profile for the carrier mt")
     expect run_command("-p p.json sent") == refused("sent needs a --carrier before it")
     expect run_command("-p p.json -c mtn sent ./sent") == refused("./sent is given twice")
     expect run_command("-p p.json -c mtn")

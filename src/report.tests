@@ -1,4 +1,4 @@
-import ./samples { entries_of, of_pdus }
+import ./samples { entries_of, of_files, of_pdus }
 import ./wire { accept, receipt, reject, segment, submit, throttle }
 
 fn entries(pdus: [List<u8>]) -> List<Entry> { entries_of(of_pdus(pdus)) }
@@ -27,4 +27,12 @@ test "an unmatched receipt says why" {
   expect reasons([receipt("7"), receipt("7f")]) == [:no_submission, :unusable_id]
   expect reasons([accept(1, "7"), receipt("7")]) == [:submission_not_read]
   expect reasons([wire.pdu(4, 1, "short"), accept(1, "7"), receipt("7")]) == [:submission_not_read]
+}
+
+test "an ambiguous receipt says where each of its submissions is" {
+  sent = submit(1) + accept(1, "7")
+  [_, _, :unmatched_receipt(it)] = entries_of(of_files([sent, receipt("7"), sent]))
+    else panic("there are two messages and a receipt")
+  expect it.receipt.at == Location { file: "file1", offset: 0 }
+  expect it.fits == [Location { file: "file0", offset: 0 }, Location { file: "file2", offset: 0 }]
 }

@@ -61,6 +61,25 @@ test "a generic_nack refuses a submission, unless it could be ours" {
   expect of_pdus([submit(1), delivery, nack, accept(1, "77")]).answers() == [:accepted("77")]
 }
 
+test "a receipt takes one generic_nack, until we've replied to it" {
+  nack = pdu(0x8000_0000, 1, status: 0x58)
+  (request, reply) = each(
+    (pdu(5, 1, wire.short_message("234", "BANK", 4, "id:5")), pdu(0x8000_0005, 1)),
+    (pdu(0x0103, 1, wire.data_message("234", "BANK", 4, [])), pdu(0x8000_0103, 1)),
+  )
+  expect of_pdus([submit(1), request, nack]).answers() == [:unanswered]
+  expect of_pdus([submit(1), request, nack, nack]).answers() == [:throttled]
+  expect of_pdus([submit(1), request, reply, nack]).answers() == [:throttled]
+  expect of_pdus([request, bind(), submit(1), nack]).answers() == [:throttled]
+}
+
+test "spaces around a reply's identifier are dropped, and addresses are kept as they are" {
+  seen = of_pdus([wire.segment(2, 1, 2, to: "+234", sender: "Bank"), accept(2, " 77 ")])
+  expect seen.answers() == [:accepted("77")] and seen.problems == []
+  expect seen.submissions.map(each => (each.content?.sender, each.content?.recipient))
+    == [("Bank", "+234")]
+}
+
 test "a receipt may come in a data_sm" {
   body = wire.data_message("234", "BANK", 4, wire.parameter(0x001e, "77"))
   expect of_pdus([pdu(0x0103, 1, body)]).receipts.map(each => each.id) == ["77"]
