@@ -102,6 +102,11 @@ pub fn settle(submissions: [Submission], receipts: [Receipt]) -> Ledger {
   disputed = disputed_keys(fits, receipts)
   var outcomes = List<Outcome>()
   for at, submission in submissions {
+    invariant outcomes.size == at
+    invariant every done, outcome in outcomes { outcome == outcome_of(submissions, receipts, done) }
+
+    // A receipt that fits this submission and another has put a key of its own among the disputed.
+    prove submission.keys.any(key => disputed.has(key)) == is_disputed(submissions, receipts, at)
     outcomes.push(final_outcome(receipts, credited[at]) else open_outcome(submission, disputed))
   }
 

@@ -197,14 +197,16 @@ fn Traffic.add_frame(
     is_open(bytes, carrier, place.file, place.offset + frame.size, open) and is_filed(@files, open)
   }
 
-  claim every here: Place {
-    spec before = tally(old self, (old session).connection.submissions, here)
-    spec after = tally(self, session.connection.submissions, here)
-    if here == place {
-      accounts_for(frame.command, frame.body, before, after)
-    } else {
-      after == before
-    }
+  claim accounts_for(
+    frame.command,
+    frame.body,
+    tally(old self, (old session).connection.submissions, place),
+    tally(self, session.connection.submissions, place),
+  )
+  claim every other: Place {
+    other == place
+      or tally(self, session.connection.submissions, other)
+        == tally(old self, (old session).connection.submissions, other)
   }
 
   @dispatch(edit session, carrier, place, frame) catch _ {
