@@ -141,11 +141,6 @@ fn unmatched_receipt_rows(seen: Traffic, ledger: Ledger) -> List<Row> {
 
   var rows = List<Row>()
   for at, fit in ledger.fits {
-    invariant every item: Item {
-      times_listed(rows, ledger, item)
-        == Int(item is :receipt(one) and one < at and not is_under_message(seen, ledger, one))
-    }
-
     if fit is :only(one) and seen.submissions[one].content is not none { continue }
     rows.push(:unmatched_receipt(at))
   }

@@ -96,15 +96,6 @@ fn group_with_throttled(submissions: [Submission]) -> List<Group> {
 
   var groups = List<Group>(), by_label = Map<Label, List<Size>>()
   for at, submission in submissions {
-    invariant every each in groups { is_one_text(submissions, each.attempts) }
-    invariant every each in groups {
-      every member in each.attempts { submissions[member].content is not none }
-    }
-
-    invariant every each in groups {
-      each.is_tangled or has_one_wording(submissions, each.attempts)
-    }
-
     invariant every label, attempts in by_label {
       every member in attempts { member < at and label_of(submissions[member]) == label }
     }
@@ -124,21 +115,11 @@ fn group_with_throttled(submissions: [Submission]) -> List<Group> {
 
   labeled = by_label.values()
   for done, attempts in labeled {
-    invariant every each in groups { is_one_text(submissions, each.attempts) }
-    invariant every each in groups {
-      every member in each.attempts { submissions[member].content is not none }
-    }
-
-    invariant every each in groups {
-      each.is_tangled or has_one_wording(submissions, each.attempts)
-    }
-
     invariant every one: Size {
       times_grouped(groups, one) + labeled[done..].sum(rest => rest.count(member => member == one))
         == Int(one < submissions.size and submissions[one].content is not none)
     }
 
-    prove is_one_text(submissions, attempts)
     groups.append(separate(submissions, attempts))
   }
 

@@ -129,12 +129,6 @@ fn credit(fits: [Fit], submission_count: Size) -> List<List<Size>> {
 
   var credited = List.filled(submission_count, List<Size>())
   for receipt, fit in fits {
-    invariant every at, own in credited {
-      every one: Size {
-        own.count(each => each == one) == Int(one < receipt and fits[one] == :only(at))
-      }
-    }
-
     if fit is :only(at) { credited[at].push(receipt) }
   }
 

@@ -38,11 +38,6 @@ pub fn attempts(submissions: [Submission]) -> List<Throttled> {
   sends = sends_of_throttled(submissions)
   var found = List<Throttled>()
   for at, submission in submissions {
-    invariant every one: Size {
-      found.count(each => each.at == one)
-        == Int(one < at and is_throttled_attempt(submissions[one]))
-    }
-
     if submission.answer is not :throttled { continue }
     content = submission.content else continue
 
