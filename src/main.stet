@@ -64,6 +64,16 @@ fn read_sessions(inputs: [Input], carriers: [Carrier]) -> Traffic {
 }
 
 fn print_report(listed: Contents, as_json: Bool) {
+  claim if succeeds {
+    if as_json {
+      output.print_json(listed) returned _
+    } else {
+      output.print_listing(listed) returned _
+    }
+  }
+
+  claim output.print_json.calls.size + output.print_listing.calls.size <= 1
+
   if as_json { output.print_json(listed) } else { output.print_listing(listed) }
 }
 

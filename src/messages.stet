@@ -128,7 +128,8 @@ pub fn follow(submissions: [Submission], receipts: [Receipt]) -> Findings {
     if message.status == :delivered { is_confirmed(submissions, receipts, message.group) }
   }
 
-  // Nobody is told that a text failed, and so sends it again, while it may have arrived.
+  // Nobody is told that a text failed, and so sends it again, unless the carrier said so of every
+  // attempt at one of its segments.
   claim every message in result.messages {
     if message.status == :failed { is_lost(submissions, receipts, message.group) }
   }
