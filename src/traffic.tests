@@ -73,6 +73,12 @@ test "a receipt takes one generic_nack, until we've replied to it" {
   expect of_pdus([request, bind(), submit(1), nack]).answers() == [:throttled]
 }
 
+test "our generic_nack to an alert_notification doesn't reject a text" {
+  alert = pdu(0x0102, 5, concat([[1, 1], "234", [0, 1, 1], "BANK", [0]]))
+  seen = of_pdus([submit(5), alert, pdu(0x8000_0000, 5, status: 3), accept(5, "77")])
+  expect seen.answers() == [:accepted("77")] and seen.stray_replies == []
+}
+
 test "spaces around a reply's identifier are dropped, and addresses are kept as they are" {
   seen = of_pdus([wire.segment(2, 1, 2, to: "+234", sender: "Bank"), accept(2, " 77 ")])
   expect seen.answers() == [:accepted("77")] and seen.problems == []
