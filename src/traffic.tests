@@ -111,3 +111,66 @@ test "what comes before a cut is kept" {
   expect seen.answers() == [:accepted("77")]
   expect seen.problems.map(problem => problem.message) == ["the file ends inside this PDU"]
 }
+
+// What a carrier may send us, under numbers of its own. The last three have no reply but a nack.
+table Request   | command: u32 | has_reply: Bool {
+  deliver_sm    | 0x05         | true
+  data_sm       | 0x0103       | true
+  enquire_link  | 0x15         | true
+  vendor        | 0x0001_0200  | true
+  alert         | 0x0102       | false
+  unknown       | 0x0111       | false
+  unknown_reply | 0x8000_0111  | false
+}
+
+type Number = u32 where 1 <= it <= 2
+type Body = a_receipt | from_a_phone | damaged
+type Step = ask(Request, Number, Body) | reply(Size) | nack(Size)
+
+// Returns the steps' PDUs. `open` has the carrier's requests that we haven't answered.
+fn exchange(steps: [Step], edit open: List<(Request, Number)>) -> List<u8> {
+  var bytes = List<u8>()
+  for step in steps {
+    match step {
+      :ask(request, number, body) => {
+        esm_class: u8 = if body is :a_receipt { 4 } else { 0 }
+        whole = if request is :data_sm {
+          wire.data_message("234", "BANK", esm_class, [])
+        } else {
+          wire.short_message("234", "BANK", esm_class, "")
+        }
+
+        bytes.append(
+          pdu(request.command, number, if body is :damaged { whole[..3] } else { whole })
+        )
+        open.push((request, number))
+      }
+      :reply(which) | :nack(which) => if not open.is_empty() {
+        (request, number) = open.remove(which % open.size)
+        bytes.append(
+          if step is :reply(_) and request.has_reply {
+            pdu(0x8000_0000 + request.command, number)
+          } else {
+            pdu(0x8000_0000, number, status: 3)
+          }
+        )
+      }
+    }
+  }
+
+  bytes
+}
+
+test "a submission takes the carrier's answer, and never one of ours" (
+  earlier: List<Step>,
+  meanwhile: List<Step>,
+) {
+  var open = List<(Request, Number)>()
+  waiting = exchange(earlier, edit open) + submit(1) + exchange(meanwhile, edit open)
+  expect of_pdus([waiting]).answers() == [:unanswered]
+  expect of_pdus([waiting, accept(1, "77")]).answers() == [:accepted("77")]
+
+  could_be_ours = open.any(((_, number)) => number == 1)
+  expect of_pdus([waiting, pdu(0x8000_0000, 1, status: 0x58)]).answers()
+    == [if could_be_ours { :unanswered } else { :throttled }]
+}
