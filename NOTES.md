@@ -31,8 +31,8 @@ SPEC.md is a brief, so these were decided without the owner.
 - If a sequence number is used again before it's answered, those submissions are `ambiguous`, even
   if a reply throttles one. So is each later use, until the replies have caught up.
 - Only ESME_RTHROTTLED (0x58) is throttling. Any other error is a rejection.
-- A generic_nack answers a submission, unless a deliver_sm, or a receipt in a data_sm, with that
-  number is also unanswered.
+- A generic_nack answers a submission, unless another request with that number is also unanswered.
+  An unknown command counts as a request, and a bind doesn't.
 - A reply with no submission is listed. Its identifier still counts toward "fits two submissions".
 
 **Receipts**

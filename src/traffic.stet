@@ -11,36 +11,39 @@ import ./parts { InvalidPart }
 import ./profiles { Carrier }
 import ./receipts { Receipt }
 import ./recording
+import ./requests { Requests }
 import ./submissions { Answer, Content, Place, Submission, texts_at, throttled_status }
 
 type Command =
   | bind
+  | bind_reply
   | unbind_reply
   | submit
   | submit_reply
   | submit_multi
   | deliver
   | data_message
-  | delivery_reply
   | generic_nack
-  | irrelevant
+  | other_request
+  | other_reply
   | unknown
 
 table command_of(id: u32) -> Command {
-  0x01 or 0x02 or 0x09       => :bind
-  0x04                       => :submit
-  0x05                       => :deliver
-  0x21                       => :submit_multi
-  0x0103                     => :data_message
-  0x8000_0000                => :generic_nack
-  0x8000_0004                => :submit_reply
-  0x8000_0005 or 0x8000_0103 => :delivery_reply
-  0x8000_0006                => :unbind_reply
-  0x03 or 0x06..=0x08 or 0x0b or 0x15 or 0x0102 => :irrelevant
-  0x8000_0001..=0x8000_0003 or 0x8000_0007..=0x8000_0009 => :irrelevant
-  0x8000_0015 or 0x8000_0021 => :irrelevant
-  0x0001_0200..=0x0001_02ff or 0x8001_0200..=0x8001_02ff => :irrelevant  // These are for vendors.
-  else                       => :unknown
+  0x01 or 0x02 or 0x09                      => :bind
+  0x04                                      => :submit
+  0x05                                      => :deliver
+  0x21                                      => :submit_multi
+  0x0103                                    => :data_message
+  0x8000_0000                               => :generic_nack
+  0x8000_0004                               => :submit_reply
+  0x8000_0006                               => :unbind_reply
+  0x8000_0001 or 0x8000_0002 or 0x8000_0009 => :bind_reply
+  0x03 or 0x06..=0x08 or 0x0b or 0x15 or 0x0102 => :other_request
+  0x8000_0003 or 0x8000_0005 or 0x8000_0007 or 0x8000_0008 => :other_reply
+  0x8000_0015 or 0x8000_0021 or 0x8000_0103 => :other_reply
+  0x0001_0200..=0x0001_02ff                 => :other_request  // These two ranges are for vendors.
+  0x8001_0200..=0x8001_02ff                 => :other_reply
+  else                                      => :unknown
 }
 
 pub data File { name: Text, carrier: Carrier }
@@ -91,8 +94,8 @@ pub proof fn receipts_keep_to_their_carrier(seen: Traffic) {
   }
 }
 
-// The connection that's being read. The carrier numbers its own requests, apart from ours.
-type Session { connection: Connection = Connection(), carrier_requests: Set<u32> = Set() }
+// The connection that's being read.
+type Session { connection: Connection = Connection(), requests: Requests = Requests() }
 
 pub fn Traffic.add_file(edit self, name: Str, carrier: Carrier, bytes: [u8]) {
   claim @files == old @files + [File { name, carrier }]
@@ -227,34 +230,37 @@ fn Traffic.dispatch(
   place: Place,
   frame: Frame,
 ) {
-  match command_of(frame.command) {
+  command = command_of(frame.command)
+  if command is :deliver | :data_message | :submit_multi | :other_request | :unknown {
+    session.requests.add(frame.sequence)
+  }
+
+  match command {
     // A file may go on after a reconnection, where the sequence numbers start again.
     :bind | :unbind_reply => @close(edit session)
     :submit => @add_submission(edit session, carrier, place, frame)
     :submit_reply => @add_reply(edit session, carrier, place, frame.sequence, answer_in(frame))
     :generic_nack => {
-      // Either side may send this, so it only refuses a submission if it can't be our own.
-      if not session.carrier_requests.swap_remove(frame.sequence) {
+      // Either side may send this, so it only refuses a submission if it can be for nothing else.
+      if not session.requests.reply(frame.sequence) {
         @add_reply(edit session, carrier, place, frame.sequence, refusal(frame.status))
       }
     }
     :deliver => {
-      session.carrier_requests.add(frame.sequence)
       message = fields.of_short_message(frame.body)
       if receipts.is_receipt(message) { @receipts.push(receipts.read(message, carrier, place)) }
     }
     :data_message => {
       message = fields.of_data_message(frame.body)
       if receipts.is_receipt(message) {
-        session.carrier_requests.add(frame.sequence)
         @receipts.push(receipts.read(message, carrier, place))
       } else {
         @note(place, "a text in a data_sm isn't followed")
       }
     }
-    :delivery_reply => _ = session.carrier_requests.swap_remove(frame.sequence)
+    :other_reply => _ = session.requests.reply(frame.sequence)
     :submit_multi => @note(place, "a text in a submit_multi isn't followed")
-    :irrelevant => {}
+    :bind_reply | :other_request => {}
     :unknown => @note(place, "0x{Int(frame.command).hex(8)} isn't an SMPP 3.4 command")
   }
 }
