@@ -28,3 +28,12 @@ test "a receipt whose text and parameter name different submissions fits both" {
   seen = of_pdus([submit(2), accept(2, "7"), submit(3), accept(3, "8"), wire.pdu(5, 1, body)])
   expect fits_in(seen) == [:several(0, 1)]
 }
+
+test "an identifier that was also given to a submit_multi or a data_sm fits both" {
+  other = each(
+    wire.pdu(0x21, 3) + wire.pdu(0x8000_0021, 3, ['7', 0, 0]),
+    wire.pdu(0x0103, 3, wire.data_message("BANK", "234", 0, []))
+      + wire.pdu(0x8000_0103, 3, ['7', 0]),
+  )
+  expect fits_in(of_pdus([submit(2), accept(2, "7"), other, receipt("7")])) == [:several(0, 1)]
+}
