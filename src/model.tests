@@ -23,11 +23,21 @@ table Reconnection | command: u32 {
   unbind_resp      | 0x8000_0006
 }
 
+// The other ways to send a text.
+table Way      | command: u32 {
+  submit_multi | 0x21
+  data_sm      | 0x0103
+}
+
+// A receipt may come in a data_sm, and our reply to that may repeat its identifier.
+type Wrapping = deliver_sm | data_sm
+
 type Step =
   | submit(Sequence)
   | exchange(Sequence, Reply)  // A submission and its reply at once.
   | reply(Sequence, Reply)
-  | receipt(Id, State)
+  | other_text(Way, Id, is_captured: Bool)  // If it isn't captured, just its reply is.
+  | receipt(Id, State, Wrapping)
   | reconnect(Reconnection)
 
 // mtn's replies are hexadecimal and its receipts decimal, and glo's are the other way around.
@@ -55,7 +65,18 @@ fn File.encode(self) -> List<u8> {
     :reply(sequence, :accept(id)) => wire.accept(sequence, spell(id, @is_mtn))
     :reply(sequence, :throttle) => wire.throttle(sequence)
     :reply(sequence, :reject) => wire.reject(sequence)
-    :receipt(id, state) => wire.receipt(spell(id, not @is_mtn), state.name.upper_ascii())
+    :other_text(way, id, is_captured) => {
+      text = wire.pdu(way.command, 1, wire.data_message("BANK", wire.phone, 0, []))
+      reply = wire.pdu(0x8000_0000 + way.command, 1, concat([spell(id, @is_mtn), [0]]))
+      if is_captured { text + reply } else { reply }
+    }
+    :receipt(id, state, :deliver_sm) =>
+      wire.receipt(spell(id, not @is_mtn), state.name.upper_ascii())
+    :receipt(id, state, :data_sm) => wire.data_receipt(
+      1,
+      spell(id, not @is_mtn),
+      state.name.upper_ascii(),
+    ) + wire.pdu(0x8000_0103, 1, concat([spell(id, @is_mtn), [0]]))
     :reconnect(how) => wire.pdu(how.command, 1)
   })
 }
@@ -89,14 +110,22 @@ fn pair(file: File, number: Int) -> List<Sent> {
   sent
 }
 
-// A word for each message, throttled attempt and unmatched receipt.
+fn other_texts(file: File) -> List<Sent> {
+  file.steps.filter_map(step => {
+    :other_text(_, id, _) = step else return none
+    Sent { is_mtn: file.is_mtn, is_seen: false, replies: [:accept(id)] }
+  })
+}
+
+// A word for each message, throttled attempt, unmatched receipt and problem.
 fn expected(files: [File]) -> List<Text> {
-  sent = files.flat_map(file => pair(file, 1) + pair(file, 2))
+  sent = files.flat_map(file => pair(file, 1) + pair(file, 2) + other_texts(file))
   var words = List<Text>(), states = List.filled(sent.size, List<State>())
   var is_disputed = List.filled(sent.size, false)
   for file in files {
     for step in file.steps {
-      :receipt(id, state) = step else continue
+      if step is :other_text(way, _, true) { words.push("a text in a {way.name} isn't followed") }
+      :receipt(id, state, _) = step else continue
       var fits = List<Int>()
       for at, each in sent {
         if each.is_mtn == file.is_mtn and each.replies.has(:accept(id)) { fits.push(at) }

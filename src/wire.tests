@@ -71,3 +71,8 @@ pub fn reject(sequence: u32) -> List<u8> { pdu(0x8000_0004, sequence, status: 0x
 pub fn receipt(id: Str, state: Str = "DELIVRD") -> List<u8> {
   pdu(5, 1, short_message(phone, "BANK", 4, receipt_text(id, state))) + pdu(0x8000_0005, 1, [0])
 }
+
+// A receipt in a data_sm, without our reply.
+pub fn data_receipt(sequence: u32, id: Str, state: Str = "DELIVRD") -> List<u8> {
+  pdu(0x0103, sequence, data_message(phone, "BANK", 4, parameter(0x0424, receipt_text(id, state))))
+}
