@@ -58,5 +58,7 @@ SPEC.md is a brief, so these were decided without the owner.
 **Problems**
 - A bad length ends its file. Other damage loses just that PDU, and a damaged submit_sm is listed as
   a problem and not as a message.
-- Texts sent by submit_multi or data_sm aren't followed. Each is listed as a problem.
+- Texts sent by submit_multi or data_sm aren't followed. Each is listed as a problem, and its
+  identifier counts toward "fits two submissions". So does the one in any data_sm_resp that could be
+  the carrier's.
 - A session file that's named twice is refused.

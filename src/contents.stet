@@ -30,7 +30,7 @@ pub type Contents {
 // Something that the report has to account for, by its position in the traffic.
 type Item = submission(Size) | receipt(Size) | stray_reply(Size) | problem(Size)
 
-// A submission without content stands for a problem or a stray reply, and is listed as that.
+// A submission without content isn't a message. It only keeps its identifier from others.
 spec fn was_seen(seen: Traffic, item: Item) -> Bool {
   match item {
     :submission(at) => at < seen.submissions.size and seen.submissions[at].content is not none

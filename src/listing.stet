@@ -64,7 +64,7 @@ fn describe(entry: Entry) -> List<Text> {
         :no_submission => "fits no submission"
         :ambiguous => "unresolved, since it fits both {fits}"
         :unusable_id => "has no identifier in the profile's notation"
-        :submission_not_read => "its submission is missing or damaged, see {fits}"
+        :submission_not_read => "its submission wasn't read, see {fits}"
       }
 
       ["{unmatched.carrier}  {receipt_line(unmatched.receipt)}  {reason}"]

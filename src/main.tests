@@ -94,7 +94,7 @@ test "the listing explains a tangled text, and each receipt that it can't use" w
         2/2 missing
 
     Unmatched receipts
-      glo  day@170 id 7 stat DELIVRD err 000  its submission is missing or damaged, see day@152
+      glo  day@170 id 7 stat DELIVRD err 000  its submission wasn't read, see day@152
       glo  day@354 id 7f stat DELIVRD err 000  has no identifier in the profile's notation
 
     Unmatched replies

@@ -37,3 +37,11 @@ test "an identifier that was also given to a submit_multi or a data_sm fits both
   )
   expect fits_in(of_pdus([submit(2), accept(2, "7"), other, receipt("7")])) == [:several(0, 1)]
 }
+
+test "a data_sm_resp that could be the carrier's counts, whichever side answers first" {
+  text = wire.pdu(0x0103, 3, wire.data_message("BANK", "234", 0, []))
+  requests = each(text + wire.data_receipt(3, "7"), wire.data_receipt(3, "7") + text)
+  (ours, theirs) = (wire.pdu(0x8000_0103, 3, [0]), wire.pdu(0x8000_0103, 3, ['7', 0]))
+  seen = of_pdus([submit(2), accept(2, "7"), requests, each(ours + theirs, theirs + ours)])
+  expect fits_in(seen) == [:several(0, 1)]
+}

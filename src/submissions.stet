@@ -33,7 +33,7 @@ pub data Submission {
   place: Place,
   connection: Int,  // This is unique across all of the files.
   sequence: u32,
-  content: Content?,  // This is none if the body is damaged, or only the reply was captured.
+  content: Content?,  // This is none if the body is damaged, or only the reply was read.
   answer: Answer = :unanswered,
   keys: List<Key> = [],  // The carrier's identifier, or those that it may have if it's contested.
 }

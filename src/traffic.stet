@@ -23,6 +23,7 @@ type Command =
   | submit_multi
   | deliver
   | data_message
+  | other_text_reply
   | generic_nack
   | other_request
   | other_reply
@@ -36,11 +37,11 @@ table command_of(id: u32) -> Command {
   0x0103                                    => :data_message
   0x8000_0000                               => :generic_nack
   0x8000_0004                               => :submit_reply
+  0x8000_0021 or 0x8000_0103                => :other_text_reply
   0x8000_0006                               => :unbind_reply
   0x8000_0001 or 0x8000_0002 or 0x8000_0009 => :bind_reply
   0x03 or 0x06..=0x08 or 0x0b or 0x15 or 0x0102 => :other_request
-  0x8000_0003 or 0x8000_0005 or 0x8000_0007 or 0x8000_0008 => :other_reply
-  0x8000_0015 or 0x8000_0021 or 0x8000_0103 => :other_reply
+  0x8000_0003 or 0x8000_0005 or 0x8000_0007 or 0x8000_0008 or 0x8000_0015 => :other_reply
   0x0001_0200..=0x0001_02ff                 => :other_request  // These two ranges are for vendors.
   0x8001_0200..=0x8001_02ff                 => :other_reply
   else                                      => :unknown
@@ -216,6 +217,16 @@ fn Traffic.add_frame(
     @note(place, "this PDU ends inside one of its fields")
   }
 
+  prove every open in session.connection.submissions { has_own_replies(bytes, carrier, open) } by {
+    cases command_of(frame.command)
+  }
+
+  prove every at in (old @submissions).size..@submissions.size {
+    has_own_replies(bytes, carrier, @submissions[at])
+  } by {
+    cases command_of(frame.command)
+  }
+
   prove every open in session.connection.submissions {
     recording.stays_connected(bytes, open.place.offset, place.offset + frame.size)
   } by {
@@ -253,9 +264,17 @@ fn Traffic.dispatch(
     :data_message => {
       message = fields.of_data_message(frame.body)
       if receipts.is_receipt(message) {
+        session.requests.mark_as_receipt(frame.sequence)
         @receipts.push(receipts.read(message, carrier, place))
       } else {
         @note(place, "a text in a data_sm isn't followed")
+      }
+    }
+    :other_text_reply => {
+      is_ours = session.requests.awaits_only_us(frame.sequence)
+      _ = session.requests.reply(frame.sequence)
+      if not is_ours {
+        @add_unread(carrier, place, frame.sequence, answer_in(frame))
       }
     }
     :other_reply => _ = session.requests.reply(frame.sequence)
@@ -325,19 +344,24 @@ fn Traffic.add_reply(
 
   if session.connection.reply(sequence, answer, key) { return }
   @stray_replies.push(StrayReply { place, sequence, answer })
-
-  // The reply shows that a submission from before the capture has this identifier, so a receipt
-  // that quotes it mustn't be credited to another.
   if key is some(given) and not session.connection.was_given(sequence, given) {
-    @submissions.push(Submission {
-      place,
-      connection: @closed_connections,
-      sequence,
-      content: none,
-      answer,
-      keys: [given],
-    })
+    @add_unread(carrier, place, sequence, answer)
   }
+}
+
+// The reply at `place` is for a text that isn't followed, or is from before the capture. A receipt
+// that quotes its identifier mustn't be credited to another.
+fn Traffic.add_unread(edit self, carrier: Carrier, place: Place, sequence: u32, answer: Answer) {
+  :accepted(id) = answer else return
+  key = carrier.reply_key(id) else return
+  @submissions.push(Submission {
+    place,
+    connection: @closed_connections,
+    sequence,
+    content: none,
+    answer,
+    keys: [key],
+  })
 }
 
 fn Traffic.close(edit self, edit session: Session) {

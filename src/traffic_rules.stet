@@ -8,13 +8,23 @@ spec fn can_answer(bytes: [u8], at: Int, submission: Submission) -> Bool {
     and recording.stays_connected(bytes, submission.place.offset, at)
 }
 
+// This is a successful submit_sm_resp. A submit_multi_resp or a data_sm_resp only stands for its
+// own text, which has no content.
+spec fn accepts(bytes: [u8], at: Int, submission: Submission) -> Bool {
+  command = recording.command_at(bytes, at)
+  is_itself = submission.content is none and submission.place.offset == at
+  recording.status_at(bytes, at) == 0
+    and (command == 0x8000_0004
+      or (is_itself and (command == 0x8000_0021 or command == 0x8000_0103)))
+}
+
 // A submit_sm_resp gives any of these answers, and a generic_nack only a refusal.
-spec fn gives_answer(bytes: [u8], at: Int, answer: Answer) -> Bool {
+spec fn gives_answer(bytes: [u8], at: Int, submission: Submission) -> Bool {
   command = recording.command_at(bytes, at)
   status = recording.status_at(bytes, at)
   is_reply = command == 0x8000_0004 or command == 0x8000_0000
-  match answer {
-    :accepted(_) => command == 0x8000_0004 and status == 0
+  match submission.answer {
+    :accepted(_) => accepts(bytes, at, submission)
     :throttled => is_reply and status == 0x58
     :rejected(code) => is_reply and status == code and status != 0x58
     :unanswered | :contested => false
@@ -23,19 +33,19 @@ spec fn gives_answer(bytes: [u8], at: Int, answer: Answer) -> Bool {
 
 spec fn gives_key(bytes: [u8], at: Int, carrier: Carrier, key: Key) -> Bool {
   recording.is_whole(bytes, at)
-    and recording.command_at(bytes, at) == 0x8000_0004
-    and recording.status_at(bytes, at) == 0
     and carrier.reply_key(identifier_in(bytes[at + 16..at + recording.length_at(bytes, at)])) == key
 }
 
 // The submission's answer, and each of its identifiers, came in a reply on its own connection.
 spec fn has_own_replies(bytes: [u8], carrier: Carrier, submission: Submission) -> Bool {
   (submission.answer is :unanswered | :contested or any at in 0..bytes.size {
-    can_answer(bytes, at, submission) and gives_answer(bytes, at, submission.answer)
+    can_answer(bytes, at, submission) and gives_answer(bytes, at, submission)
   })
     and every key in submission.keys {
       any at in 0..bytes.size {
-        can_answer(bytes, at, submission) and gives_key(bytes, at, carrier, key)
+        can_answer(bytes, at, submission)
+          and accepts(bytes, at, submission)
+          and gives_key(bytes, at, carrier, key)
       }
     }
 }
