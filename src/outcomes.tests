@@ -33,3 +33,9 @@ test "a receipt that fits several submissions is credited to none" {
   pdus = [submit(1), submit(2), submit(3), accept(1, "7"), accept(2, "7"), accept(3, "7")]
   expect outcomes_of(pdus + [receipt("7")]) == [:ambiguous, :ambiguous, :ambiguous]
 }
+
+test "a receipt that came before a text was sent isn't that text's" {
+  expect outcomes_of([receipt("7"), submit(1), accept(1, "7")]) == [:pending]
+  expect outcomes_of([receipt("7", "EXPIRED"), submit(1), accept(1, "7"), receipt("7")])
+    == [:delivered]
+}
