@@ -86,6 +86,16 @@ pub fn settle(submissions: [Submission], receipts: [Receipt]) -> Ledger {
     }
   }
 
+  // No text has a receipt that its own file shows to be older than the text.
+  claim every at, own in result.credited {
+    every number, receipt in receipts {
+      spec sent = submissions[at]
+      if own.has(number) and sent.content is not none and receipt.place.file == sent.place.file {
+        receipt.place.offset >= sent.place.offset
+      }
+    }
+  }
+
   // These depend only on the final receipts, so no interim one, and no order, can change them.
   claim every at, outcome in result.outcomes {
     spec arrived = is_told(submissions, receipts, at, :success)
