@@ -7,7 +7,9 @@ SPEC.md is a brief, so these were decided without the owner.
   the order that they passed, with no timestamps and no packet headers.
 - **Does a receipt's phone number count toward "fits"?** No, only its carrier and identifier do,
   since carriers blank, swap and respell the numbers. So a receipt for a text that isn't in the
-  files would be credited to a text in the files that was given the same identifier.
+  files would be credited to a text in the files that was given the same identifier, unless one file
+  shows that the receipt came first. Comparing the numbers would catch most of those, but would lose
+  the receipts of a carrier that respells them.
 - **What if two final receipts disagree?** Files have no order, so neither wins. The segment is
   `conflicting`, and its text is `unresolved`.
 - **Is ACCEPTD final?** It's taken as interim, as carriers use it, though SMPP 5.0 calls it final.
@@ -38,6 +40,8 @@ SPEC.md is a brief, so these were decided without the owner.
 **Receipts**
 - A receipt is a deliver_sm or a data_sm whose esm_class says so. Texts from phones are ignored.
 - If its text and its parameter quote different identifiers, it fits whatever either one does.
+- One that comes before its only submission, in the same file, is unmatched as `too_early`. It may
+  come before the reply.
 - An intermediate notification is always interim, as are ENROUTE, ACCEPTD and SCHEDLD.
 - UNKNOWN, an unfamiliar state, or a text and a parameter that disagree make a segment `unknown`,
   unless another receipt reports success or failure.

@@ -65,6 +65,7 @@ fn describe(entry: Entry) -> List<Text> {
         :ambiguous => "unresolved, since it fits both {fits}"
         :unusable_id => "has no identifier in the profile's notation"
         :submission_not_read => "its submission wasn't read, see {fits}"
+        :too_early => "came before {fits} was sent, so it's for an older text"
       }
 
       ["{unmatched.carrier}  {receipt_line(unmatched.receipt)}  {reason}"]

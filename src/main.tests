@@ -108,6 +108,16 @@ test "the listing explains a tangled text, and each receipt that it can't use" w
   })
 }
 
+test "the listing explains a receipt that's older than the text with its identifier"
+    with scenarios {
+  with_tool(() => {
+    write_file("day", receipt("7") + submit(1) + accept(1, "7"))
+    expect run_command("-p p.json -c glo day").stdout.contains(
+      "day@0 id 7 stat DELIVRD err 000  came before day@184 was sent, so it's for an older text\n"
+    )
+  })
+}
+
 test "each of the other kinds of entry is a line of JSON" with scenarios {
   session = concat([segment(1, 2, 3), throttle(1), receipt("7"), reject(9), wire.pdu(0x99, 1)])
   expected = [

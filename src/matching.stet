@@ -4,8 +4,15 @@ import ./identifiers { Key }
 import ./receipts { Receipt }
 import ./submissions { Submission }
 
-// Which submissions fit, by their positions. `several` names two, though there may be more.
-pub type Fit = nothing | only(Size) | several(Size, Size)
+// Which submissions fit, by their positions.
+pub type Fit =
+  | nothing
+  | only(Size)
+  | too_early(Size)      // Just this one has the identifier, but it was sent after the receipt.
+  | several(Size, Size)  // There may be more than these two.
+
+// Which submissions have an identifier.
+type Holders = nothing | only(Size) | several(Size, Size)
 
 // The submission at `at` has an identifier that's among `keys`.
 pub spec fn fits(submissions: [Submission], at: Int, keys: [Key]) -> Bool {
@@ -17,8 +24,27 @@ pub spec fn fits_alone(submissions: [Submission], one: Int, keys: [Key]) -> Bool
     and every at in 0..submissions.size { at == one or not fits(submissions, at, keys) }
 }
 
-pub spec fn is_right(fit: Fit, submissions: [Submission], keys: [Key]) -> Bool {
+// The receipt fits this submission alone, and isn't earlier in the same file. Without content, a
+// submission's place may be that of its reply, which a receipt can overtake.
+pub spec fn belongs_to(submissions: [Submission], one: Int, receipt: Receipt) -> Bool {
+  fits_alone(submissions, one, receipt.keys)
+    and (submissions[one].content is none
+      or submissions[one].place.file != receipt.place.file
+      or submissions[one].place.offset <= receipt.place.offset)
+}
+
+pub spec fn is_right(fit: Fit, submissions: [Submission], receipt: Receipt) -> Bool {
   match fit {
+    :nothing => are_holders(:nothing, submissions, receipt.keys)
+    :only(one) => belongs_to(submissions, one, receipt)
+    :too_early(one) =>
+      fits_alone(submissions, one, receipt.keys) and not belongs_to(submissions, one, receipt)
+    :several(a, b) => are_holders(:several(a, b), submissions, receipt.keys)
+  }
+}
+
+spec fn are_holders(holders: Holders, submissions: [Submission], keys: [Key]) -> Bool {
+  match holders {
     :nothing => every at in 0..submissions.size { not fits(submissions, at, keys) }
     :only(one) => fits_alone(submissions, one, keys)
     :several(a, b) => a != b and fits(submissions, a, keys) and fits(submissions, b, keys)
@@ -28,29 +54,37 @@ pub spec fn is_right(fit: Fit, submissions: [Submission], keys: [Key]) -> Bool {
 // Returns a Fit for each receipt.
 pub fn fit_receipts(submissions: [Submission], receipts: [Receipt]) -> List<Fit> {
   claim result.size == receipts.size
-  claim every at, fit in result { is_right(fit, submissions, receipts[at].keys) }
+  claim every at, fit in result { is_right(fit, submissions, receipts[at]) }
 
   holders = holders_by_key(submissions)
   var found = List<Fit>()
   for at, receipt in receipts {
     invariant found.size == at
 
-    var fit = Fit.nothing
+    var quoted = Holders.nothing
     for done, key in receipt.keys {
-      invariant is_right(fit, submissions, receipt.keys[..done])
+      invariant are_holders(quoted, submissions, receipt.keys[..done])
 
-      fit = union(fit, holders.get(key) else :nothing)
+      quoted = union(quoted, holders.get(key) else :nothing)
     }
 
-    found.push(fit)
+    found.push(match quoted {
+      :nothing => :nothing
+      :only(one) => if precedes(receipt, submissions[one]) { :too_early(one) } else { :only(one) }
+      :several(a, b) => :several(a, b)
+    })
   }
 
   found
 }
 
-// `fit` is right for `key`, as far as the submissions before `end` go.
-spec fn is_right_so_far(fit: Fit, submissions: [Submission], end: Int, key: Key) -> Bool {
-  match fit {
+fn precedes(receipt: Receipt, submission: Submission) -> Bool {
+  submission.content is not none and receipt.place.is_before(submission.place)
+}
+
+// `holders` is right for `key`, as far as the submissions before `end` go.
+spec fn is_right_so_far(holders: Holders, submissions: [Submission], end: Int, key: Key) -> Bool {
+  match holders {
     :nothing => every at in 0..end { not holds(submissions, at, key) }
     :only(one) => holds(submissions, one, key)
       and every at in 0..end { at == one or not holds(submissions, at, key) }
@@ -62,12 +96,12 @@ spec fn holds(submissions: [Submission], at: Int, key: Key) -> Bool {
   0 <= at < submissions.size and submissions[at].keys.has(key)
 }
 
-fn holders_by_key(submissions: [Submission]) -> Map<Key, Fit> {
+fn holders_by_key(submissions: [Submission]) -> Map<Key, Holders> {
   claim every key: Key {
     is_right_so_far(result.get(key) else :nothing, submissions, submissions.size, key)
   }
 
-  var holders = Map<Key, Fit>()
+  var holders = Map<Key, Holders>()
   for at, submission in submissions {
     for done, given in submission.keys {
       invariant every key: Key {
@@ -85,7 +119,7 @@ fn holders_by_key(submissions: [Submission]) -> Map<Key, Fit> {
   holders
 }
 
-fn union(first: Fit, second: Fit) -> Fit {
+fn union(first: Holders, second: Holders) -> Holders {
   match (first, second) {
     (:nothing, _) => second
     (:several(_, _), _) | (_, :nothing) => first

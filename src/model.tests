@@ -82,19 +82,26 @@ fn File.encode(self) -> List<u8> {
 }
 
 // A submission and the replies that may be its own. `is_seen` is false if only a reply shows it.
-data Sent { is_mtn: Bool, is_seen: Bool, is_contested: Bool = false, replies: List<Reply> = [] }
+data Sent {
+  is_mtn: Bool,
+  is_seen: Bool,
+  file: Int = 0,
+  step: Int = 0,
+  is_contested: Bool = false,
+  replies: List<Reply> = [],
+}
 
 // Pairs the replies for one sequence number in one file.
-fn pair(file: File, number: Int) -> List<Sent> {
+fn pair(file: File, file_number: Int, number: Int) -> List<Sent> {
   var sent = List<Sent>(), open = List<Int>(), due = 0
-  for step in file.plain_steps() {
+  for step_number, step in file.plain_steps() {
     if step is :reconnect(_) {
       open = []
       due = 0
     } else if step is :submit(n) and n == number {
       if due == 0 { open = [] }
       open.push(sent.size)
-      sent.push(Sent { is_mtn: file.is_mtn, is_seen: true })
+      sent.push(Sent { is_mtn: file.is_mtn, is_seen: true, file: file_number, step: step_number })
       due += 1
       for at in open { sent[at].is_contested = open.size > 1 }
     } else if step is :reply(n, reply) and n == number {
@@ -119,11 +126,15 @@ fn other_texts(file: File) -> List<Sent> {
 
 // A word for each message, throttled attempt, unmatched receipt and problem.
 fn expected(files: [File]) -> List<Text> {
-  sent = files.flat_map(file => pair(file, 1) + pair(file, 2) + other_texts(file))
+  var sent = List<Sent>()
+  for at, file in files {
+    sent.append(pair(file, at, 1) + pair(file, at, 2) + other_texts(file))
+  }
+
   var words = List<Text>(), states = List.filled(sent.size, List<State>())
   var is_disputed = List.filled(sent.size, false)
-  for file in files {
-    for step in file.steps {
+  for file_number, file in files {
+    for step_number, step in file.plain_steps() {
       if step is :other_text(way, _, true) { words.push("a text in a {way.name} isn't followed") }
       :receipt(id, state, _) = step else continue
       var fits = List<Int>()
@@ -133,11 +144,10 @@ fn expected(files: [File]) -> List<Text> {
 
       match fits {
         [] => words.push("no_submission")
-        [at] => if sent[at].is_seen {
-          states[at].push(state)
-        } else {
-          words.push("submission_not_read")
-        }
+        [at] if not sent[at].is_seen => words.push("submission_not_read")
+        [at] if sent[at].file == file_number and sent[at].step > step_number =>
+          words.push("too_early")
+        [at] => states[at].push(state)
         else => {
           words.push("ambiguous")
           for at in fits { is_disputed[at] = true }

@@ -22,7 +22,7 @@ pub type Ledger {
   pub readonly outcomes: List<Outcome>,     // There's one for each submission.
 }
 
-// Some receipt with this verdict fits the submission at `at`, and no other.
+// Some receipt with this verdict belongs to the submission at `at`.
 pub spec fn is_told(
   submissions: [Submission],
   receipts: [Receipt],
@@ -30,7 +30,7 @@ pub spec fn is_told(
   verdict: Verdict,
 ) -> Bool {
   any receipt in receipts {
-    receipt.verdict == verdict and matching.fits_alone(submissions, at, receipt.keys)
+    receipt.verdict == verdict and matching.belongs_to(submissions, at, receipt)
   }
 }
 
@@ -66,7 +66,7 @@ pub spec fn is_settled(ledger: Ledger, submissions: [Submission], receipts: [Rec
   ledger.fits.size == receipts.size
     and ledger.credited.size == submissions.size
     and ledger.outcomes.size == submissions.size
-    and (every at, fit in ledger.fits { matching.is_right(fit, submissions, receipts[at].keys) })
+    and (every at, fit in ledger.fits { matching.is_right(fit, submissions, receipts[at]) })
     and (every at, outcome in ledger.outcomes { outcome == outcome_of(submissions, receipts, at) })
     and every at: Size {
       every receipt: Size {
@@ -79,10 +79,10 @@ pub fn settle(submissions: [Submission], receipts: [Receipt]) -> Ledger {
   claim is_settled(result, submissions, receipts)
   claim result.outcomes.size == submissions.size and result.credited.size == submissions.size
 
-  // A receipt is credited to a submission just when it fits that one alone.
+  // A receipt is credited to a submission just when it fits that one alone, and isn't too early.
   claim every at, own in result.credited {
     every number, receipt in receipts {
-      own.has(number) == matching.fits_alone(submissions, at, receipt.keys)
+      own.has(number) == matching.belongs_to(submissions, at, receipt)
     }
   }
 

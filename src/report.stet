@@ -52,7 +52,7 @@ pub data ThrottledEntry {
   resubmitted: Bool,
 }
 
-pub type Reason = no_submission | ambiguous | unusable_id | submission_not_read
+pub type Reason = no_submission | ambiguous | unusable_id | submission_not_read | too_early
 
 pub data UnmatchedReceipt {
   reason: Reason,
@@ -217,6 +217,7 @@ fn unmatched_receipt(seen: Traffic, ledger: Ledger, at: Size) -> UnmatchedReceip
     :nothing => (if receipt.keys.is_empty() { :unusable_id } else { :no_submission }, [])
     :several(a, b) => (:ambiguous, [a, b])
     :only(one) => (:submission_not_read, [one])
+    :too_early(one) => (:too_early, [one])
   }
 
   UnmatchedReceipt {

@@ -27,6 +27,8 @@ test "an unmatched receipt says why" {
   expect reasons([receipt("7"), receipt("7f")]) == [:no_submission, :unusable_id]
   expect reasons([accept(1, "7"), receipt("7")]) == [:submission_not_read]
   expect reasons([wire.pdu(4, 1, "short"), accept(1, "7"), receipt("7")]) == [:submission_not_read]
+  expect reasons([receipt("7"), accept(1, "7")]) == [:submission_not_read]
+  expect reasons([receipt("7"), wire.bind(), submit(1), accept(1, "7")]) == [:too_early]
 }
 
 test "an ambiguous receipt says where each of its submissions is" {

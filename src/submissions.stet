@@ -7,6 +7,11 @@ pub const throttled_status = 0x58  // ESME_RTHROTTLED
 // Where a PDU is: which of the session files, and at which byte.
 pub data Place { file: Size, offset: Size }
 
+// Different files have no order, so neither is before the other.
+pub fn Place.is_before(self, other: Place) -> Bool {
+  @file == other.file and @offset < other.offset
+}
+
 pub data Content { carrier: Int, sender: Text, recipient: Text, part: Part?, user_data: List<u8> }
 
 pub type Answer =
