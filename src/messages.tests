@@ -90,3 +90,23 @@ test "a plain text has its one submission's status" {
   pdus = [submit(1), submit(2), submit(3), accept(1, "7"), accept(2, "8"), reject(3), receipt("8")]
   expect statuses(pdus) == [:pending, :delivered, :failed]
 }
+
+fn sent(sequence: u32, number: u8, words: Str, state: Str) -> List<u8> {
+  segment(sequence, number, 2, words)
+    + accept(sequence, "{sequence}")
+    + receipt("{sequence}", state)
+}
+
+test "a first segment that's lost and sent again can still arrive" {
+  pdus = [sent(1, 1, "A", "EXPIRED"), sent(2, 2, "A", "DELIVRD"), sent(3, 1, "A", "DELIVRD")]
+  expect statuses(pdus) == [:delivered]
+}
+
+test "segments of two lost texts that are sent again don't make a delivered one" {
+  lost = [
+    sent(1, 1, "A", "EXPIRED") + sent(2, 2, "A", "EXPIRED"),
+    sent(3, 1, "B", "EXPIRED") + sent(4, 2, "B", "EXPIRED"),
+  ]
+  again = [wire.bind(), sent(5, 1, "A", "DELIVRD"), sent(6, 2, "B", "DELIVRD")]
+  expect statuses(lost[..] + again) == [:unresolved]
+}
