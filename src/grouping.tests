@@ -67,7 +67,7 @@ test grouped_in_threes {
 type Link = Int where 0 <= it <= 2
 type Refusal = throttled | rejected | unanswered
 data Retry { link: Link, is_late: Bool }
-type Attempts = accepted(Link) | refused(Link, Refusal, Retry?)
+type Attempts = accepted(Link) | resent(Link, Retry) | refused(Link, Refusal, Retry?)
 type Texts = List<(Attempts, Attempts, Attempts)> where it.size <= 4
 
 // The texts are sent one after another. A late retry waits until they all have been.
@@ -76,18 +76,15 @@ fn plan_for(texts: Texts) -> Text {
   for at, (first, second, third) in texts {
     for index, attempts in [first, second, third] {
       word = "{"ABCD"[at..at + 1]}{index + 1}"
-      match attempts {
-        :accepted(link) => links[link].add("{word} ")
-        :refused(link, refusal, retry) => {
-          links[link].add("{word}{["!", "#", "?"][Int(refusal)]} ")
-          again = retry else continue
-          if again.is_late {
-            late[again.link].add("{word} ")
-          } else {
-            links[again.link].add("{word} ")
-          }
-        }
+      (link, mark, retry): (Link, Str, Retry?) = match attempts {
+        :accepted(on) => (on, "", none)
+        :resent(on, next) => (on, "", next)
+        :refused(on, refusal, next) => (on, ["!", "#", "?"][Int(refusal)], next)
       }
+
+      links[link].add("{word}{mark} ")
+      again = retry else continue
+      if again.is_late { late[again.link].add("{word} ") } else { links[again.link].add("{word} ") }
     }
   }
 
@@ -98,6 +95,35 @@ test "segments of two texts are only ever together in a tangled group" (texts: T
   for shown in grouped_in_threes(plan_for(texts)).split(',') {
     letters = Set.of(shown.words().map(word => word[0]))
     expect letters.size <= 1 or shown.contains("tangled")
+  }
+}
+
+type Total = u8 where 2 <= it <= 3
+type WholeTexts = List<Link> where 1 <= it.size <= 3
+data Repeat { text: Size, segment: Size, link: Link }
+
+test "whichever segments are sent again, each group is one whole text or is tangled" (
+  total: Total,
+  texts: WholeTexts,
+  repeats: List<Repeat>,
+) {
+  var links: List<Text> = ["", "", ""]
+  for at, link in texts {
+    for number in 1..=total { links[link].add("{"ABC"[at..at + 1]}{number} ") }
+  }
+
+  for repeat in repeats {
+    at = repeat.text % texts.size
+    links[repeat.link].add("{"ABC"[at..at + 1]}{repeat.segment % total + 1} ")
+  }
+
+  for shown in grouped(links.join("| "), total).split(',') {
+    if shown.contains("tangled") {
+      expect texts.size > 1
+    } else {
+      expect Set.of(shown.words().map(word => word[0])).size == 1
+      expect Set.of(shown.words().map(word => word[1])).size == total
+    }
   }
 }
 
