@@ -16,6 +16,9 @@ SPEC.md is a brief, so these were decided without the owner.
 - **What if a receipt's text and its parameter each give a state, and one is unfamiliar?** The
   segment is `unknown`, since the unfamiliar one may contradict the other. So a carrier that has its
   own word for DELIVRD gets no text reported as delivered until the program learns that word.
+- **Do you send a single accepted segment again?** It's assumed that you may. If texts A and B go to
+  one phone with one reference, A's first half and then B's second could be repeats or a third text,
+  so all of them are `unresolved`. If you never do, they could be reported as three texts.
 
 ## Rules that always hold
 1. A text is never reported as delivered unless every one of its segments has a successful receipt.
@@ -52,9 +55,11 @@ SPEC.md is a brief, so these were decided without the owner.
 - A segment that's sent more than once has arrived if any attempt did. Otherwise it's `pending` if
   any attempt is, or else `unresolved` if any is. It's `failed` only if they all failed.
 - Texts that share a reference are told apart if each was sent in order on one connection. This
-  assumes that two of them aren't being sent to one phone at the same time.
-- Otherwise, segments that have one number and different words make a single `unresolved` message,
-  marked as tangled.
+  assumes that two of them aren't being sent to one phone at the same time. There also has to be one
+  segment number at which they all have words, and different ones, apart from whole copies and a
+  text that stops at a refusal.
+- Otherwise they make a single message. It's `unresolved` and marked as tangled, if two segments
+  have one number and different words.
 - A throttled attempt is `resubmitted` if the same words went to the same phone without being
   throttled, later on that connection or on any other to that carrier. The sender has to be the same
   too, as do a segment's reference and numbers.

@@ -179,8 +179,45 @@ fn separate(submissions: [Submission], attempts: [Size]) -> List<Group> {
     each.is_tangled or has_one_wording(submissions, each.attempts)
   }
 
-  consecutive_texts(submissions, attempts)
-    else [Group { attempts, is_tangled: has_rival_segments(submissions, attempts) }]
+  if consecutive_texts(submissions, attempts) is some(texts) and are_distinct(submissions, texts) {
+    return texts
+  }
+
+  [Group { attempts, is_tangled: has_rival_segments(submissions, attempts) }]
+}
+
+// The words of each of a text's segments, or none where it wasn't sent.
+type Wording = List<List<u8>?>
+
+// Segments that are sent again can look like another text. They can't have, if there's a segment
+// number at which every wording has words that no other has.
+fn are_distinct(submissions: [Submission], texts: [Group]) -> Bool {
+  if texts.size == 1 { return true }
+  var wordings = Set<Wording>()
+  for text in texts {
+    wording = wording_of(submissions, text)
+
+    // A refusal explains why a text stops short, and it would be hidden if it joined another.
+    last = submissions[text.attempts[text.attempts.size - 1]]
+    was_given_up = wording.has(none) and last.answer is :rejected(_) | :throttled
+    if not was_given_up { wordings.add(wording) }
+  }
+
+  for index in 0..Int(submissions[texts[0].attempts[0]].segment_count()) {
+    if Set.of(wordings.filter_map(wording => wording[index])).size == wordings.size { return true }
+  }
+
+  false
+}
+
+fn wording_of(submissions: [Submission], text: Group) -> Wording {
+  var wording: Wording = List.filled(Int(submissions[text.attempts[0]].segment_count()), none)
+  for at in text.attempts {
+    (number, words) = piece(submissions[at])
+    wording[Int(number) - 1] = words
+  }
+
+  wording
 }
 
 // Says whether two attempts have the same segment number and different words.

@@ -28,6 +28,8 @@ fn grouped(plan: Str, total: u8 = 2) -> Text {
   shown.join(", ")
 }
 
+// In the last two, the texts have a segment's words in common, as they may if they share a
+// template.
 test grouped {
   "A1 A2"           => "A1 A2"
   "A2 A1"           => "A2 A1"
@@ -53,6 +55,12 @@ test grouped {
   "A1 A2# B1 B2 A2" => "A1 A2# A2, B1 B2"
   "A1 A2? B1 B2 A2" => "A1 A2? A2, B1 B2"
   "B1 A2 | A1 A2!"  => "tangled B1 A2 A1"
+  "A1 A2 A1"        => "A1 A2 A1"
+  "A1 A2 A1#"       => "A1 A2, A1#"
+  "A1 A2 B1 B2 A1"  => "tangled A1 A2 B1 B2 A1"
+  "A1 A2 B1 B2 A1!" => "A1 A2, B1 B2"
+  "A1 A2 B1 A2"     => "A1 A2, B1 A2"
+  "A1 A2 A1 B2"     => "A1 A2, A1 B2"
 }
 
 fn grouped_in_threes(plan: Str) -> Text { grouped(plan, total: 3) }
