@@ -35,3 +35,7 @@ test "a send on another connection counts, even beside an earlier one on this" {
 test "a damaged submission that's throttled isn't an attempt" {
   expect resubmitted([wire.pdu(4, 1, "short"), throttle(1)]) == []
 }
+
+test "a send before a reconnection isn't a resubmission of an attempt after it" {
+  expect resubmitted([submit(2), accept(2, "7"), bind(), submit(1), throttle(1)]) == [false]
+}
