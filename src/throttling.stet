@@ -11,12 +11,12 @@ pub spec fn is_throttled_attempt(submission: Submission) -> Bool {
   submission.content is not none and submission.answer is :throttled
 }
 
-// The same segment went again without being throttled, later or on another connection.
+// The same segment went again without being throttled, later or in another file.
 pub spec fn was_sent_again(submissions: [Submission], at: Size) -> Bool {
-  submissions.get(at) is some(attempt) and any other, retry in submissions {
+  submissions.get(at) is some(attempt) and any retry in submissions {
     retry.content == attempt.content
       and retry.answer is not :throttled
-      and (other > at or retry.connection != attempt.connection)
+      and (retry.place.file != attempt.place.file or retry.place.offset >= attempt.place.offset)
   }
 }
 
