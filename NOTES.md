@@ -19,6 +19,8 @@ SPEC.md is a brief, so these were decided without the owner.
 - **Do you send a single accepted segment again?** It's assumed that you may. If texts A and B go to
   one phone with one reference, A's first half and then B's second could be repeats or a third text,
   so all of them are `unresolved`. If you never do, they could be reported as three texts.
+- **Does a send in another file count as a resubmission?** Yes, though files have no order and it may
+  have been earlier. Otherwise every retry on another connection would be `not resubmitted`.
 
 ## Rules that always hold
 1. A text is never reported as delivered unless every one of its segments has a successful receipt.
@@ -61,7 +63,7 @@ SPEC.md is a brief, so these were decided without the owner.
 - Otherwise they make a single message. It's `unresolved` and marked as tangled, if two segments
   have one number and different words.
 - A throttled attempt is `resubmitted` if the same words went to the same phone without being
-  throttled, later on that connection or on any other to that carrier. The sender has to be the same
+  throttled, later in that file or in any other of that carrier's. The sender has to be the same
   too, as do a segment's reference and numbers.
 
 **Problems**

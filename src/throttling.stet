@@ -41,9 +41,10 @@ pub fn attempts(submissions: [Submission]) -> List<Throttled> {
     if submission.answer is not :throttled { continue }
     content = submission.content else continue
 
-    // Connections have no order, so a send on any other counts. On this one it has to be later.
+    // Files have no order, so a send in any other counts. In this one it has to be later.
     is_resubmitted = sends[content] is some(sent)
-      and (sent.last > at or submissions[sent.first].connection != submission.connection)
+      and not (submissions[sent.first].place.is_before(submission.place)
+        and submissions[sent.last].place.is_before(submission.place))
     found.push(Throttled { at, is_resubmitted })
   }
 

@@ -1,8 +1,12 @@
-import ./samples { of_pdus }
+import ./samples { of_files, of_pdus }
 import ./wire { accept, bind, segment, submit, throttle }
 
 fn resubmitted(pdus: [List<u8>]) -> List<Bool> {
   attempts(of_pdus(pdus).submissions).map(attempt => attempt.is_resubmitted)
+}
+
+fn resubmitted_in(files: [List<u8>]) -> List<Bool> {
+  attempts(of_files(files).submissions).map(attempt => attempt.is_resubmitted)
 }
 
 test "the same words to the same phone count as a resubmission" {
@@ -10,7 +14,7 @@ test "the same words to the same phone count as a resubmission" {
   taken = submit(2) + accept(2, "7")
   expect resubmitted([refused, refused, taken]) == [true, true]
   expect resubmitted([refused, bind(), taken]) == [true]
-  expect resubmitted([taken, bind(), refused]) == [true]
+  expect resubmitted_in([taken, refused]) == [true]
 }
 
 test "an earlier send, another throttled one or another text doesn't count" {
@@ -25,10 +29,11 @@ test "a segment from another sender, or of another text, isn't a resubmission" {
   expect resubmitted([segment(1, 1, 2), throttle(1), other]) == [false]
 }
 
-test "a send on another connection counts, even beside an earlier one on this" {
+test "a send in another file counts, even beside an earlier one in this" {
   refused = submit(1) + throttle(1)
   taken = submit(2) + accept(2, "7")
-  expect resubmitted([taken, bind(), taken, refused]) == [true]
+  expect resubmitted_in([taken, taken + refused]) == [true]
+  expect resubmitted_in([taken + refused, taken]) == [true]
   expect resubmitted([taken, refused, bind(), taken]) == [true]
 }
 
