@@ -45,3 +45,8 @@ test "a data_sm_resp that could be the carrier's counts, whichever side answers 
   seen = of_pdus([submit(2), accept(2, "7"), requests, each(ours + theirs, theirs + ours)])
   expect fits_in(seen) == [:several(0, 1)]
 }
+
+test "an identifier that's padded with spaces fits when the parameter repeats it" {
+  body = wire.short_message("234", "BANK", 4, "", wire.parameter(0x001e, concat(["77  ", [0]])))
+  expect fits_in(of_pdus([submit(2), accept(2, "77  "), wire.pdu(5, 1, body)])) == [:only(0)]
+}
