@@ -50,3 +50,17 @@ test "an identifier that's padded with spaces fits when the parameter repeats it
   body = wire.short_message("234", "BANK", 4, "", wire.parameter(0x001e, concat(["77  ", [0]])))
   expect fits_in(of_pdus([submit(2), accept(2, "77  "), wire.pdu(5, 1, body)])) == [:only(0)]
 }
+
+type Padding = Int where 0 <= it <= 2
+
+test "a parameter that repeats a reply's bytes fits it" (
+  id: u32,
+  before: Padding,
+  after: Padding,
+  zeros: Padding,
+) {
+  written = concat([" ".repeat(before), "{id}", " ".repeat(after), List.filled(zeros, u8(0))])
+  body = wire.short_message("234", "BANK", 4, "", wire.parameter(0x001e, written))
+  seen = of_pdus([submit(2), wire.pdu(0x8000_0004, 2, written), wire.pdu(5, 1, body)])
+  expect fits_in(seen) == [:only(0)]
+}
