@@ -50,6 +50,7 @@ SPEC.md is a brief, so these were decided without the owner.
 - An intermediate notification is always interim, as are ENROUTE, ACCEPTD and SCHEDLD.
 - UNKNOWN, an unfamiliar state, or a text and a parameter that disagree make a segment `unknown`,
   unless another receipt reports success or failure.
+- Spaces around an identifier are dropped.
 - In a number, letter case, leading zeros and a hexadecimal 0x don't matter. It may have 78 digits.
 
 **Multipart texts**

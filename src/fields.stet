@@ -51,6 +51,9 @@ pub fn latin1(bytes: [u8]) -> Text {
   text
 }
 
+// Reads a reply's message_id, or the receipted_message_id that repeats it.
+pub fn identifier_in(bytes: [u8]) -> Text { latin1(bytes.cut(0).0.trim()) }
+
 fn read_address(edit reader: cursor.Cursor) -> [u8] {
   _type_and_plan = reader.bytes(2)
   reader.bytes_until(0)

@@ -125,8 +125,8 @@ fn parameter_state(message: Fields) -> Reading? {
 }
 
 fn parameter_id(message: Fields) -> Text? {
-  (id, _) = (try message.parameter(receipted_message_id_tag)).cut(0)
-  if id.is_empty() { none } else { latin1(id) }
+  id = fields.identifier_in(try message.parameter(receipted_message_id_tag))
+  if id.is_empty() { none } else { id }
 }
 
 fn text_field(text: [u8], name: Str) -> Text? {

@@ -3,7 +3,7 @@ part traffic_rules
 
 import cursor
 import ./connection { Connection }
-import ./fields { Fields, latin1 }
+import ./fields { Fields, identifier_in, latin1 }
 import ./frames { Frame }
 import ./identifiers { Key }
 import ./matching
@@ -322,8 +322,6 @@ fn content_of(message: Fields, carrier: Carrier) -> Content {
 fn answer_in(reply: Frame) -> Answer {
   if reply.status == 0 { :accepted(identifier_in(reply.body)) } else { refusal(reply.status) }
 }
-
-fn identifier_in(body: [u8]) -> Text { latin1(body.cut(0).0.trim()) }
 
 fn refusal(status: u32) -> Answer {
   if status == throttled_status { :throttled } else { :rejected(status) }
