@@ -6,6 +6,7 @@ The optional argument is the number of texts.
 import collections
 import json
 import os
+import resource
 import struct
 import subprocess
 import sys
@@ -51,9 +52,12 @@ def tally(sessions):
 
 
 def check(name, sessions, expected):
+    """Returns the processor time that the program took, in seconds."""
+    before = resource.getrusage(resource.RUSAGE_CHILDREN).ru_utime
     found = tally(sessions)
     if found != expected:
         sys.exit(f"{name}: expected {expected}, but got {found}")
+    return resource.getrusage(resource.RUSAGE_CHILDREN).ru_utime - before
 
 
 def campaign():
@@ -73,10 +77,10 @@ def campaign():
         )
         receipts += [receipt(identifier), receipt(identifier + 1, state)]
         expected[status] += 1
-    check("campaign", [receipts[::-1], first, second], expected)
+    return check("campaign", [receipts[::-1], first, second], expected)
 
 
-def collisions():
+def collisions(limit):
     """None of these may take time or output in proportion to the square of their size."""
     every = range(COUNT)
     unresolved = {"unresolved": COUNT, "ambiguous": COUNT}
@@ -85,6 +89,12 @@ def collisions():
 
     submits = [segment(1, n, 1, 1, b"a") for n in every]
     check("one sequence number", [submits + [accept(1, n) + receipt(n) for n in every]], unresolved)
+
+    spare = [submit * 2 for submit in submits] + [accept(1, n) for n in range(4 * COUNT)]
+    expected = {"unresolved": 2 * COUNT, "unmatched_reply": 2 * COUNT}
+    seconds = check("spare replies to one sequence number", [spare], expected)
+    if seconds > limit:
+        sys.exit(f"spare replies took {seconds:.1f} s, and the limit is {limit:.1f} s")
 
     one_reference = [
         segment(n, 1, n % 2 + 1, 2, b"%d" % n) + accept(n, n) + receipt(n) for n in range(2 * COUNT)
@@ -95,5 +105,4 @@ def collisions():
     check("one segment", [repeats], {"incomplete": 1})
 
 
-campaign()
-collisions()
+collisions(limit=1 + 10 * campaign())
