@@ -5,6 +5,7 @@ The optional argument is the number of texts.
 """
 import collections
 import json
+import math
 import os
 import resource
 import struct
@@ -51,13 +52,16 @@ def tally(sessions):
     return collections.Counter(e.get("status") or e.get("reason") or e["kind"] for e in entries)
 
 
-def check(name, sessions, expected):
-    """Returns the processor time that the program took, in seconds."""
+def check(name, sessions, expected, limit=math.inf):
+    """Returns the processor time that the program took. That and `limit` are in seconds."""
     before = resource.getrusage(resource.RUSAGE_CHILDREN).ru_utime
     found = tally(sessions)
     if found != expected:
         sys.exit(f"{name}: expected {expected}, but got {found}")
-    return resource.getrusage(resource.RUSAGE_CHILDREN).ru_utime - before
+    seconds = resource.getrusage(resource.RUSAGE_CHILDREN).ru_utime - before
+    if seconds > limit:
+        sys.exit(f"{name}: took {seconds:.1f} s, and the limit is {limit:.1f} s")
+    return seconds
 
 
 def campaign():
@@ -85,24 +89,28 @@ def collisions(limit):
     every = range(COUNT)
     unresolved = {"unresolved": COUNT, "ambiguous": COUNT}
     one_id = [segment(n, n, 1, 1, b"a") + accept(n, 7) + receipt(7) for n in every]
-    check("one identifier", [one_id], unresolved)
+    check("one identifier", [one_id], unresolved, limit)
 
     submits = [segment(1, n, 1, 1, b"a") for n in every]
-    check("one sequence number", [submits + [accept(1, n) + receipt(n) for n in every]], unresolved)
+    replies = [accept(1, n) + receipt(n) for n in every]
+    check("one sequence number", [submits + replies], unresolved, limit)
 
     spare = [submit * 2 for submit in submits] + [accept(1, n) for n in range(4 * COUNT)]
     expected = {"unresolved": 2 * COUNT, "unmatched_reply": 2 * COUNT}
-    seconds = check("spare replies to one sequence number", [spare], expected)
-    if seconds > limit:
-        sys.exit(f"spare replies took {seconds:.1f} s, and the limit is {limit:.1f} s")
+    check("spare replies to one sequence number", [spare], expected, limit)
 
     one_reference = [
         segment(n, 1, n % 2 + 1, 2, b"%d" % n) + accept(n, n) + receipt(n) for n in range(2 * COUNT)
     ]
-    check("one reference", [one_reference], {"delivered": COUNT})
+    check("one reference", [one_reference], {"delivered": COUNT}, limit)
 
     repeats = [segment(n, 1, 255, 255, b"a") + accept(n, n) + receipt(n) for n in every]
-    check("one segment", [repeats], {"incomplete": 1})
+    check("one segment", [repeats], {"incomplete": 1}, limit)
+
+    deliveries = [pdu(5, 1, message(b"234", b"BANK", 0, b"STOP"))] * COUNT
+    nacks = [pdu(0x80000000, 1, status=3)] * COUNT
+    check("one request number", [deliveries + nacks], {}, limit)
 
 
+# The limit follows the campaign's time, so that it suits any machine.
 collisions(limit=1 + 10 * campaign())
