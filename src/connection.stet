@@ -34,9 +34,9 @@ pub fn Connection.awaits(self, sequence: u32) -> Bool {
   @numbers.get(sequence) is some(entry) and entry.replies_due > 0
 }
 
-// Says whether a reply with this number and identifier has been seen already.
-pub fn Connection.was_given(self, sequence: u32, key: Key) -> Bool {
-  @numbers.get(sequence) is some(entry) and @submissions[entry.latest].keys.has(key)
+// Says whether this was the last identifier to be given under this number.
+pub fn Connection.was_last_given(self, sequence: u32, key: Key) -> Bool {
+  @numbers.get(sequence) is some(entry) and @submissions[entry.latest].keys.last() == key
 }
 
 pub fn Connection.submit(edit self, take submission: Submission) {

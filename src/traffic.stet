@@ -342,7 +342,7 @@ fn Traffic.add_reply(
 
   if session.connection.reply(sequence, answer, key) { return }
   @stray_replies.push(StrayReply { place, sequence, answer })
-  if key is some(given) and not session.connection.was_given(sequence, given) {
+  if key is some(given) and not session.connection.was_last_given(sequence, given) {
     @add_unread(carrier, place, sequence, answer)
   }
 }
