@@ -19,8 +19,21 @@ SPEC.md is a brief, so these were decided without the owner.
 - **Do you send a single accepted segment again?** It's assumed that you may. If texts A and B go to
   one phone with one reference, A's first half and then B's second could be repeats or a third text,
   so all of them are `unresolved`. If you never do, they could be reported as three texts.
-- **Does a send in another file count as a resubmission?** Yes, though files have no order and it may
-  have been earlier. Otherwise every retry on another connection would be `not resubmitted`.
+- **Is a text that's sent again whole one text or two?** Two, each with its own status, if both were
+  sent in order. So both are `failed` if each lost a different segment, though the phone has them
+  all.
+- **Can two texts with one reference be on their way to one phone at once?** It's assumed not. If
+  they are, or if the files hold only part of each, halves of both can pass for one `delivered`
+  text. The alternative is to call every text `unresolved` that shares its reference with another.
+- **Should a receipt count if it quotes two different identifiers?** It fits whatever either one
+  does, since carriers shorten the one in the text. So with a wrong `receipt_parameter`, a receipt
+  whose text isn't in the files can be credited to another. The alternative is to leave it
+  unmatched.
+- **Does any carrier send receipts with another esm_class than SMPP's?** They'd be taken for texts
+  from phones and not listed, and their texts would stay `pending`. The alternative is to take any
+  deliver_sm with a receipted_message_id as a receipt.
+- **Does a send in another file count as a resubmission?** Yes, though files have no order and it
+  may have been earlier. Otherwise every retry on another connection would be `not resubmitted`.
 
 ## Rules that always hold
 1. A text is never reported as delivered unless every one of its segments has a successful receipt.
@@ -39,12 +52,11 @@ SPEC.md is a brief, so these were decided without the owner.
   if a reply throttles one. So is each later use, until the replies have caught up.
 - Only ESME_RTHROTTLED (0x58) is throttling. Any other error is a rejection.
 - A generic_nack answers a submission, unless another request with that number is also unanswered.
-  An unknown command counts as a request, and a bind doesn't.
+  An unknown command counts as a request. A bind doesn't, and nor does a reply.
 - A reply with no submission is listed. Its identifier still counts toward "fits two submissions".
 
 **Receipts**
 - A receipt is a deliver_sm or a data_sm whose esm_class says so. Texts from phones are ignored.
-- If its text and its parameter quote different identifiers, it fits whatever either one does.
 - One that comes before its only submission, in the same file, is unmatched as `too_early`. It may
   come before the reply.
 - An intermediate notification is always interim, as are ENROUTE, ACCEPTD and SCHEDLD.
@@ -57,10 +69,9 @@ SPEC.md is a brief, so these were decided without the owner.
 - Segments belong together if they have the same carrier, sender, recipient, reference and total.
 - A segment that's sent more than once has arrived if any attempt did. Otherwise it's `pending` if
   any attempt is, or else `unresolved` if any is. It's `failed` only if they all failed.
-- Texts that share a reference are told apart if each was sent in order on one connection. This
-  assumes that two of them aren't being sent to one phone at the same time. There also has to be one
-  segment number at which they all have words, and different ones, apart from whole copies and a
-  text that stops at a refusal.
+- Texts that share a reference are told apart if each was sent in order on one connection, and
+  there's a segment number at which they all have different words. Whole copies, and a text that
+  stops at a refusal, are left out of that comparison.
 - Otherwise they make a single message. It's `unresolved` and marked as tangled, if two segments
   have one number and different words.
 - A throttled attempt is `resubmitted` if the same words went to the same phone without being
@@ -70,6 +81,8 @@ SPEC.md is a brief, so these were decided without the owner.
 **Problems**
 - A bad length ends its file. Other damage loses just that PDU, and a damaged submit_sm is listed as
   a problem and not as a message.
+- Lengths are trusted. A PDU that's cut off in the middle of a file is read with the bytes that
+  follow it, and if it then ends just where another PDU does, the loss may not be noticed.
 - Texts sent by submit_multi or data_sm aren't followed. Each is listed as a problem, and its
   identifier counts toward "fits two submissions". So does the one in any data_sm_resp that could be
   the carrier's.
