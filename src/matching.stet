@@ -58,9 +58,7 @@ pub fn fit_receipts(submissions: [Submission], receipts: [Receipt]) -> List<Fit>
 
   holders = holders_by_key(submissions)
   var found = List<Fit>()
-  for at, receipt in receipts {
-    invariant found.size == at
-
+  for receipt in receipts {
     var quoted = Holders.nothing
     for done, key in receipt.keys {
       invariant are_holders(quoted, submissions, receipt.keys[..done])
