@@ -21,7 +21,7 @@ SPEC.md is a brief, so these were decided without the owner.
   so all of them are `unresolved`. If you never do, they could be reported as three texts.
 - **Is a text that's sent again whole one text or two?** Two, each with its own status, if both were
   sent in order. So both are `failed` if each lost a different segment, though the phone has them
-  all.
+  all. The same goes for a second sending that stops at a refusal.
 - **Can two texts with one reference be on their way to one phone at once?** It's assumed not. If
   they are, or if the files hold only part of each, halves of both can pass for one `delivered`
   text. The alternative is to call every text `unresolved` that shares its reference with another.
