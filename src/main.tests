@@ -118,6 +118,102 @@ test "the listing explains a receipt that's older than the text with its identif
   })
 }
 
+// Runs the tool on two of mtn's sessions, which are named a and b.
+fn run_on(a: [u8], b: [u8] = [], options: Str = "") -> CommandResult {
+  write_file("a", a)
+  write_file("b", b)
+  run_command("{options} -p p.json -c mtn a b")
+}
+
+test "another phone's receipt neither delivers a text nor fails it" with scenarios {
+  sent = concat([
+    submit(1, to: "2348030000001") + accept(1, "1A"),
+    submit(2, to: "2348030000002") + accept(2, "1B"),
+  ])
+  received = concat([
+    receipt("26", source: "2348030000007"),
+    receipt("27", "UNDELIV", source: "BANK", destination: "+2348030000008"),
+    receipt("27", source: "2348030000002"),
+  ])
+  expected = """
+    Messages
+      pending     mtn  BANK -> 2348030000001
+        1/1 pending  a@0 seq 1 id 1A
+      delivered   mtn  BANK -> 2348030000002
+        1/1 delivered  a@93 seq 2 id 1B
+            receipt b@371 id 27 stat DELIVRD err 000
+
+    Unmatched receipts
+      mtn  b@0 id 26 stat DELIVRD err 000  names another phone, so it isn't for a@0
+      mtn  b@185 id 27 stat UNDELIV err 000  names another phone, so it isn't for a@93
+
+    2 messages: 1 delivered, 1 pending, 0 incomplete, 0 unresolved, 0 failed
+    """
+  with_tool(() => {
+    expect run_on(sent, received) == CommandResult { stdout: "{expected}\n" }
+  })
+}
+
+test "another phone's receipt doesn't complete a multipart text" with scenarios {
+  session = concat([
+    segment(1, 1, 2) + accept(1, "1A") + segment(2, 2, 2) + accept(2, "1B"),
+    receipt("26") + receipt("27", source: "08030000007"),
+  ])
+  unmatched = `{"kind":"unmatched_receipt","reason":"other_phone","carrier":"mtn",`
+    + `"receipt":{"at":{"file":"a","offset":383},"id":"27","state":"DELIVRD","error":"000"},`
+    + `"fits":[{"file":"a","offset":99}]}`
+  with_tool(() => {
+    report = run_on(session, options: "--json").stdout
+    expect report.starts_with(`{"kind":"message","status":"pending",`)
+    expect report.lines()[1..] == [unmatched]
+  })
+}
+
+test "respelled, swapped, blank and masked addresses still match" with scenarios {
+  (sender, to, source, destination) = each(
+    ("BANK", "2348030000001", "08030000001", "BANK"),
+    ("BANK", "2348030000002", "BANK", "+2348030000002"),
+    ("BANK", "2348030000003", "", ""),
+    ("BANK", "2348030000004", "234803XXXX004", "BANK"),
+    ("2349090000000", "2348030000005", "", "09090000000"),
+    ("BANK", "32811", "2348030000006", "BANK"),
+  )
+  with_tool(() => {
+    expect run_on(
+      submit(1, to: to, sender: sender) + accept(1, "1A"),
+      receipt("26", source: source, destination: destination),
+    ).stdout.ends_with("1 message: 1 delivered, 0 pending, 0 incomplete, 0 unresolved, 0 failed\n")
+  })
+}
+
+test "a receipt's other reasons come before the phone that it names" with scenarios {
+  session = concat([
+    receipt("27", source: "2348030000007"),
+    submit(1, to: "2348030000001") + accept(1, "1A"),
+    submit(2, to: "2348030000002") + accept(2, "1A"),
+    submit(3, to: "2348030000003") + accept(3, "1B"),
+    receipt("26", source: "2348030000001"),
+  ])
+  expected = """
+    Messages
+      unresolved  mtn  BANK -> 2348030000001
+        1/1 ambiguous  a@185 seq 1 id 1A
+      unresolved  mtn  BANK -> 2348030000002
+        1/1 ambiguous  a@278 seq 2 id 1A
+      pending     mtn  BANK -> 2348030000003
+        1/1 pending  a@371 seq 3 id 1B
+
+    Unmatched receipts
+      mtn  a@0 id 27 stat DELIVRD err 000  came before a@371 was sent, so it's for an older text
+      mtn  a@464 id 26 stat DELIVRD err 000  unresolved, since it fits both a@185 and a@278
+
+    3 messages: 0 delivered, 1 pending, 0 incomplete, 2 unresolved, 0 failed
+    """
+  with_tool(() => {
+    expect run_on(session) == CommandResult { stdout: "{expected}\n" }
+  })
+}
+
 test "each of the other kinds of entry is a line of JSON" with scenarios {
   session = concat([segment(1, 2, 3), throttle(1), receipt("7"), reject(9), wire.pdu(0x99, 1)])
   expected = [

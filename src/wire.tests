@@ -44,8 +44,13 @@ pub fn bind(command: u32 = 9) -> List<u8> {
   pdu(command, 1, concat(["login", [0], "secret", [0, 0, 0x34, 0, 0, 0]]))
 }
 
-pub fn submit(sequence: u32, text: Str = "Hello", to: Str = phone) -> List<u8> {
-  pdu(4, sequence, short_message("BANK", to, 0, text))
+pub fn submit(
+  sequence: u32,
+  text: Str = "Hello",
+  to: Str = phone,
+  sender: Str = "BANK",
+) -> List<u8> {
+  pdu(4, sequence, short_message(sender, to, 0, text))
 }
 
 pub fn segment(
@@ -68,8 +73,14 @@ pub fn throttle(sequence: u32) -> List<u8> { pdu(0x8000_0004, sequence, status: 
 pub fn reject(sequence: u32) -> List<u8> { pdu(0x8000_0004, sequence, status: 0x0b) }
 
 // A receipt and our reply to it.
-pub fn receipt(id: Str, state: Str = "DELIVRD") -> List<u8> {
-  pdu(5, 1, short_message(phone, "BANK", 4, receipt_text(id, state))) + pdu(0x8000_0005, 1, [0])
+pub fn receipt(
+  id: Str,
+  state: Str = "DELIVRD",
+  source: Str = phone,
+  destination: Str = "BANK",
+) -> List<u8> {
+  pdu(5, 1, short_message(source, destination, 4, receipt_text(id, state)))
+    + pdu(0x8000_0005, 1, [0])
 }
 
 // A receipt in a data_sm, without our reply.
