@@ -1,8 +1,9 @@
 // Finds the submissions that each receipt fits. It looks at all of the files together, so a receipt
 // may come on another connection, or even before the reply that it quotes.
 import ./identifiers { Key }
+import ./phones
 import ./receipts { Receipt }
-import ./submissions { Submission }
+import ./submissions { Content, Submission }
 
 // Which submissions fit, by their positions.
 pub type Fit =
@@ -22,6 +23,16 @@ pub spec fn fits(submissions: [Submission], at: Int, keys: [Key]) -> Bool {
 pub spec fn fits_alone(submissions: [Submission], one: Int, keys: [Key]) -> Bool {
   fits(submissions, one, keys)
     and every at in 0..submissions.size { at == one or not fits(submissions, at, keys) }
+}
+
+// If the text went to a phone, the receipt names that one, or else none but the text's sender.
+pub spec fn agrees_on_phone(receipt: Receipt, text: Content) -> Bool {
+  recipient = phones.of(text.recipient) else return true
+  sender = phones.of(text.sender)
+  receipt.source == recipient
+    or receipt.destination == recipient
+    or ((receipt.source is none or receipt.source == sender)
+      and (receipt.destination is none or receipt.destination == sender))
 }
 
 // The receipt fits this submission alone, and isn't earlier in the same file. Without content, a

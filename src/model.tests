@@ -32,12 +32,19 @@ table Way      | command: u32 {
 // A receipt may come in a data_sm, and our reply to that may repeat its identifier.
 type Wrapping = deliver_sm | data_sm
 
+// Texts go to one of two phones, and a receipt names either of them, or none.
+type Phone = first | second
+
+fn address(phone: Phone?, prefix: Str) -> Text {
+  if phone is some(given) { "{prefix}803000000{Int(given)}" } else { "" }
+}
+
 type Step =
-  | submit(Sequence)
-  | exchange(Sequence, Reply)  // A submission and its reply at once.
+  | submit(Sequence, Phone)
+  | exchange(Sequence, Phone, Reply)  // A submission and its reply at once.
   | reply(Sequence, Reply)
   | other_text(Way, Id, is_captured: Bool)  // If it isn't captured, just its reply is.
-  | receipt(Id, State, Wrapping)
+  | receipt(Id, State, Wrapping, Phone?)
   | reconnect(Reconnection)
 
 // mtn's replies are hexadecimal and its receipts decimal, and glo's are the other way around.
@@ -49,8 +56,8 @@ fn spell(id: Id, in_hex: Bool) -> Text {
 
 fn File.plain_steps(self) -> List<Step> {
   @steps.flat_map(step => {
-    steps: List<Step> = if step is :exchange(n, reply) {
-      [:submit(n), :reply(n, reply)]
+    steps: List<Step> = if step is :exchange(n, to, reply) {
+      [:submit(n, to), :reply(n, reply)]
     } else {
       [step]
     }
@@ -61,7 +68,8 @@ fn File.plain_steps(self) -> List<Step> {
 
 fn File.encode(self) -> List<u8> {
   @plain_steps().flat_map(step => match step {
-    :submit(sequence) | :exchange(sequence, _) => wire.submit(sequence)
+    :submit(sequence, to) | :exchange(sequence, to, _) =>
+      wire.submit(sequence, to: address(to, "234"))
     :reply(sequence, :accept(id)) => wire.accept(sequence, spell(id, @is_mtn))
     :reply(sequence, :throttle) => wire.throttle(sequence)
     :reply(sequence, :reject) => wire.reject(sequence)
@@ -70,12 +78,13 @@ fn File.encode(self) -> List<u8> {
       reply = wire.pdu(0x8000_0000 + way.command, 1, concat([spell(id, @is_mtn), [0]]))
       if is_captured { text + reply } else { reply }
     }
-    :receipt(id, state, :deliver_sm) =>
-      wire.receipt(spell(id, not @is_mtn), state.name.upper_ascii())
-    :receipt(id, state, :data_sm) => wire.data_receipt(
+    :receipt(id, state, :deliver_sm, named) =>
+      wire.receipt(spell(id, not @is_mtn), state.name.upper_ascii(), address(named, "0"))
+    :receipt(id, state, :data_sm, named) => wire.data_receipt(
       1,
       spell(id, not @is_mtn),
       state.name.upper_ascii(),
+      address(named, "+234"),
     ) + wire.pdu(0x8000_0103, 1, concat([spell(id, @is_mtn), [0]]))
     :reconnect(how) => wire.pdu(how.command, 1)
   })
@@ -87,6 +96,7 @@ data Sent {
   is_seen: Bool,
   file: Int = 0,
   step: Int = 0,
+  to: Phone? = none,
   is_contested: Bool = false,
   replies: List<Reply> = [],
 }
@@ -98,10 +108,17 @@ fn pair(file: File, file_number: Int, number: Int) -> List<Sent> {
     if step is :reconnect(_) {
       open = []
       due = 0
-    } else if step is :submit(n) and n == number {
+    } else if step is :submit(n, to) and n == number {
       if due == 0 { open = [] }
       open.push(sent.size)
-      sent.push(Sent { is_mtn: file.is_mtn, is_seen: true, file: file_number, step: step_number })
+      sent.push(Sent {
+        is_mtn: file.is_mtn,
+        is_seen: true,
+        file: file_number,
+        step: step_number,
+        to,
+      })
+
       due += 1
       for at in open { sent[at].is_contested = open.size > 1 }
     } else if step is :reply(n, reply) and n == number {
@@ -136,7 +153,7 @@ fn expected(files: [File]) -> List<Text> {
   for file_number, file in files {
     for step_number, step in file.plain_steps() {
       if step is :other_text(way, _, true) { words.push("a text in a {way.name} isn't followed") }
-      :receipt(id, state, _) = step else continue
+      :receipt(id, state, _, named) = step else continue
       var fits = List<Int>()
       for at, each in sent {
         if each.is_mtn == file.is_mtn and each.replies.has(:accept(id)) { fits.push(at) }
@@ -147,6 +164,7 @@ fn expected(files: [File]) -> List<Text> {
         [at] if not sent[at].is_seen => words.push("submission_not_read")
         [at] if sent[at].file == file_number and sent[at].step > step_number =>
           words.push("too_early")
+        [at] if named is not none and named != sent[at].to => words.push("other_phone")
         [at] => states[at].push(state)
         else => {
           words.push("ambiguous")

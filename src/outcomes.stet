@@ -96,6 +96,15 @@ pub fn settle(submissions: [Submission], receipts: [Receipt]) -> Ledger {
     }
   }
 
+  // No text has a receipt that names another phone.
+  claim every at, own in result.credited {
+    every number, receipt in receipts {
+      if own.has(number) and submissions[at].content is some(text) {
+        matching.agrees_on_phone(receipt, text)
+      }
+    }
+  }
+
   // These depend only on the final receipts, so no interim one, and no order, can change them.
   claim every at, outcome in result.outcomes {
     spec arrived = is_told(submissions, receipts, at, :success)

@@ -3,6 +3,7 @@
 import codec
 import ./fields { Fields, latin1 }
 import ./identifiers { Key }
+import ./phones { Phone }
 import ./profiles { Carrier }
 import ./submissions { Place }
 
@@ -34,6 +35,8 @@ pub data Receipt {
   place: Place,
   id: Text?,        // This is as the carrier wrote it.
   keys: List<Key>,  // The text and the parameter may each quote an identifier.
+  source: Phone?,   // Each of these is none if the address isn't a phone number.
+  destination: Phone?,
   state: Text?,
   error: Text?,
   verdict: Verdict,
@@ -61,6 +64,8 @@ spec fn means_delivered(word: Str) -> Bool {
 pub fn read(message: Fields, carrier: Carrier, place: Place) -> Receipt {
   claim (result.verdict == :success) == says_delivered(message)
   claim result.place == place and every key in result.keys { key.carrier == carrier.number }
+  claim result.source == phones.of(message.source)
+  claim result.destination == phones.of(message.destination)
 
   text_id = text_field(message.user_data, "id")
   parameter_id = parameter_id(message)
@@ -74,6 +79,8 @@ pub fn read(message: Fields, carrier: Carrier, place: Place) -> Receipt {
     place,
     id: text_id else parameter_id,
     keys,
+    source: phones.of(message.source),
+    destination: phones.of(message.destination),
     state,
     error: text_field(message.user_data, "err"),
     verdict: if is_intermediate { :interim } else { verdict },

@@ -84,6 +84,11 @@ pub fn receipt(
 }
 
 // A receipt in a data_sm, without our reply.
-pub fn data_receipt(sequence: u32, id: Str, state: Str = "DELIVRD") -> List<u8> {
-  pdu(0x0103, sequence, data_message(phone, "BANK", 4, parameter(0x0424, receipt_text(id, state))))
+pub fn data_receipt(
+  sequence: u32,
+  id: Str,
+  state: Str = "DELIVRD",
+  source: Str = phone,
+) -> List<u8> {
+  pdu(0x0103, sequence, data_message(source, "BANK", 4, parameter(0x0424, receipt_text(id, state))))
 }
