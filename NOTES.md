@@ -5,11 +5,6 @@ SPEC.md is a brief, so these were decided without the owner.
 
 - **What is a session file?** It's taken to be SMPP 3.4: the PDUs of both directions, whole and in
   the order that they passed, with no timestamps and no packet headers.
-- **Does a receipt's phone number count toward "fits"?** No, only its carrier and identifier do,
-  since carriers blank, swap and respell the numbers. So a receipt for a text that isn't in the
-  files would be credited to a text in the files that was given the same identifier, unless one file
-  shows that the receipt came first. Comparing the numbers would catch most of those, but would lose
-  the receipts of a carrier that respells them.
 - **What if two final receipts disagree?** Files have no order, so neither wins. The segment is
   `conflicting`, and its text is `unresolved`.
 - **Is ACCEPTD final?** It's taken as interim, as carriers use it, though SMPP 5.0 calls it final.
@@ -44,6 +39,7 @@ SPEC.md is a brief, so these were decided without the owner.
    carrier's profile gives, and never finds another carrier's text.
 6. Nothing disappears: each submission and each receipt is in the report exactly once, and damaged
    input is listed and changes the exit code.
+7. A receipt is never credited to a text if it names another phone.
 
 ## Other rules
 **Connections and replies**
@@ -59,6 +55,13 @@ SPEC.md is a brief, so these were decided without the owner.
 - A receipt is a deliver_sm or a data_sm whose esm_class says so. Texts from phones are ignored.
 - One that comes before its only submission, in the same file, is unmatched as `too_early`. It may
   come before the reply.
+- An address is a phone number if it's nine or more digits, after an optional `+`. Two phone numbers
+  are the same if their last nine digits are.
+- A receipt names another phone if the text's recipient is a phone number, neither of the receipt's
+  addresses is the same as it, and at least one is a phone number that isn't the text's sender. So
+  blank, masked, swapped and respelled addresses still match.
+- Such a receipt is unmatched as `other_phone`, whatever its state, and affects no status. The other
+  reasons come first, so one that fits two submissions is unresolved whichever phone it names.
 - An intermediate notification is always interim, as are ENROUTE, ACCEPTD and SCHEDLD.
 - UNKNOWN, an unfamiliar state, or a text and a parameter that disagree make a segment `unknown`,
   unless another receipt reports success or failure.

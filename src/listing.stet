@@ -66,6 +66,7 @@ fn describe(entry: Entry) -> List<Text> {
         :unusable_id => "has no identifier in the profile's notation"
         :submission_not_read => "its submission wasn't read, see {fits}"
         :too_early => "came before {fits} was sent, so it's for an older text"
+        :other_phone => "names another phone, so it isn't for {fits}"
       }
 
       ["{unmatched.carrier}  {receipt_line(unmatched.receipt)}  {reason}"]

@@ -10,6 +10,7 @@ pub type Fit =
   | nothing
   | only(Size)
   | too_early(Size)      // Just this one has the identifier, but it was sent after the receipt.
+  | other_phone(Size)    // It's in time for this one alone, but names another phone.
   | several(Size, Size)  // There may be more than these two.
 
 // Which submissions have an identifier.
@@ -35,13 +36,18 @@ pub spec fn agrees_on_phone(receipt: Receipt, text: Content) -> Bool {
       and (receipt.destination is none or receipt.destination == sender))
 }
 
-// The receipt fits this submission alone, and isn't earlier in the same file. Without content, a
-// submission's place may be that of its reply, which a receipt can overtake.
+// The receipt isn't earlier in the same file. Without content, a submission's place may be that of
+// its reply, which a receipt can overtake.
+spec fn is_in_time(receipt: Receipt, submission: Submission) -> Bool {
+  submission.content is none
+    or submission.place.file != receipt.place.file
+    or submission.place.offset <= receipt.place.offset
+}
+
 pub spec fn belongs_to(submissions: [Submission], one: Int, receipt: Receipt) -> Bool {
   fits_alone(submissions, one, receipt.keys)
-    and (submissions[one].content is none
-      or submissions[one].place.file != receipt.place.file
-      or submissions[one].place.offset <= receipt.place.offset)
+    and is_in_time(receipt, submissions[one])
+    and if submissions[one].content is some(text) { agrees_on_phone(receipt, text) }
 }
 
 pub spec fn is_right(fit: Fit, submissions: [Submission], receipt: Receipt) -> Bool {
@@ -49,7 +55,10 @@ pub spec fn is_right(fit: Fit, submissions: [Submission], receipt: Receipt) -> B
     :nothing => are_holders(:nothing, submissions, receipt.keys)
     :only(one) => belongs_to(submissions, one, receipt)
     :too_early(one) =>
-      fits_alone(submissions, one, receipt.keys) and not belongs_to(submissions, one, receipt)
+      fits_alone(submissions, one, receipt.keys) and not is_in_time(receipt, submissions[one])
+    :other_phone(one) => fits_alone(submissions, one, receipt.keys)
+      and is_in_time(receipt, submissions[one])
+      and not belongs_to(submissions, one, receipt)
     :several(a, b) => are_holders(:several(a, b), submissions, receipt.keys)
   }
 }
@@ -79,7 +88,9 @@ pub fn fit_receipts(submissions: [Submission], receipts: [Receipt]) -> List<Fit>
 
     found.push(match quoted {
       :nothing => :nothing
-      :only(one) => if precedes(receipt, submissions[one]) { :too_early(one) } else { :only(one) }
+      :only(one) if precedes(receipt, submissions[one]) => :too_early(one)
+      :only(one) if names_another_phone(receipt, submissions[one]) => :other_phone(one)
+      :only(one) => :only(one)
       :several(a, b) => :several(a, b)
     })
   }
@@ -89,6 +100,15 @@ pub fn fit_receipts(submissions: [Submission], receipts: [Receipt]) -> List<Fit>
 
 fn precedes(receipt: Receipt, submission: Submission) -> Bool {
   submission.content is not none and receipt.place.is_before(submission.place)
+}
+
+// Carriers swap a receipt's two addresses, so it doesn't matter which of them names a phone.
+fn names_another_phone(receipt: Receipt, submission: Submission) -> Bool {
+  text = submission.content else return false
+  recipient = phones.of(text.recipient) else return false
+  named = [receipt.source, receipt.destination]
+  not named.has(recipient)
+    and named.any(phone => phone is not none and phone != phones.of(text.sender))
 }
 
 // `holders` is right for `key`, as far as the submissions before `end` go.

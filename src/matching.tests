@@ -51,6 +51,22 @@ test "an identifier that's padded with spaces fits when the parameter repeats it
   expect fits_in(of_pdus([submit(2), accept(2, "77  "), wire.pdu(5, 1, body)])) == [:only(0)]
 }
 
+fn fit_between(sender: Str, to: Str, source: Str, destination: Str) -> Fit {
+  sent = submit(2, to: to, sender: sender) + accept(2, "7")
+  fits_in(of_pdus([sent, receipt("7", source: source, destination: destination)]))[0]
+}
+
+test fit_between {
+  "BANK", "08030000001", "08030000007", "08030000001"          => :only(0)
+  "BANK", "08030000001", "08030000007", ""                     => :other_phone(0)
+  "BANK", "08030000001", "08130000001", "BANK"                 => :other_phone(0)
+  "BANK", "08030000001", "07030000001", "BANK"                 => :only(0)
+  "BANK", "08030000001", "30000007", "32811"                   => :only(0)
+  "09090000000", "08030000001", "+2349090000000", "9090000000" => :only(0)
+  "09090000000", "08030000001", "08030000007", "09090000000"   => :other_phone(0)
+  "09090000000", "08030000001", "09090000000", "08030000007"   => :other_phone(0)
+}
+
 type Padding = Int where 0 <= it <= 2
 
 test "a parameter that repeats a reply's bytes fits it" (

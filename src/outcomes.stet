@@ -79,7 +79,8 @@ pub fn settle(submissions: [Submission], receipts: [Receipt]) -> Ledger {
   claim is_settled(result, submissions, receipts)
   claim result.outcomes.size == submissions.size and result.credited.size == submissions.size
 
-  // A receipt is credited to a submission just when it fits that one alone, and isn't too early.
+  // A receipt is credited to a submission just when it fits that one alone, isn't too early, and
+  // doesn't name another phone.
   claim every at, own in result.credited {
     every number, receipt in receipts {
       own.has(number) == matching.belongs_to(submissions, at, receipt)

@@ -52,7 +52,13 @@ pub data ThrottledEntry {
   resubmitted: Bool,
 }
 
-pub type Reason = no_submission | ambiguous | unusable_id | submission_not_read | too_early
+pub type Reason =
+  | no_submission
+  | ambiguous
+  | unusable_id
+  | submission_not_read
+  | too_early
+  | other_phone
 
 pub data UnmatchedReceipt {
   reason: Reason,
@@ -218,6 +224,7 @@ fn unmatched_receipt(seen: Traffic, ledger: Ledger, at: Size) -> UnmatchedReceip
     :several(a, b) => (:ambiguous, [a, b])
     :only(one) => (:submission_not_read, [one])
     :too_early(one) => (:too_early, [one])
+    :other_phone(one) => (:other_phone, [one])
   }
 
   UnmatchedReceipt {
