@@ -1,6 +1,8 @@
 // These tests run the real main on a simulated machine.
 import server/scenarios { CommandResult, run_command, start_command, write_file }
-import ./wire { accept, bind, receipt, reject, segment, submit, throttle }
+import ./wire {
+  accept, bind, deliver, message_state, receipt, receipted_id, reject, segment, submit, throttle,
+}
 
 const profiles_json = `
   {
@@ -211,6 +213,58 @@ test "a receipt's other reasons come before the phone that it names" with scenar
     """
   with_tool(() => {
     expect run_on(session) == CommandResult { stdout: "{expected}\n" }
+  })
+}
+
+test "a deliver_sm with both parameters is a receipt, whatever its esm_class" with scenarios {
+  sent = submit(1) + accept(1, "1A") + submit(2) + accept(2, "1B")
+  received = concat([
+    deliver(1, "id:26 stat:DELIVRD", receipted_id("1A") + message_state(2)),
+    deliver(2, "STOP"),
+    deliver(3, "", receipted_id("1B") + message_state(5), esm_class: 8),
+    deliver(4, "", receipted_id("1A") + message_state(1)),
+  ])
+  expected = """
+    Messages
+      delivered   mtn  BANK -> 2348031234567
+        1/1 delivered  a@0 seq 1 id 1A
+            receipt b@0 id 26 stat DELIVRD
+            receipt b@253 id 1A stat ENROUTE
+      failed      mtn  BANK -> 2348031234567
+        1/1 failed  a@93 seq 2 id 1B
+            receipt b@172 id 1B stat UNDELIV
+
+    2 messages: 1 delivered, 0 pending, 0 incomplete, 0 unresolved, 1 failed
+    """
+  with_tool(() => {
+    expect run_on(sent, received) == CommandResult { stdout: "{expected}\n" }
+  })
+}
+
+test "a text that only reads like a receipt is a problem, and isn't credited" with scenarios {
+  session = concat([
+    submit(1) + accept(1, "1A"),
+    deliver(1, "id:26 stat:DELIVRD"),
+    deliver(2, "my id:26 stat:DELIVRD"),
+    deliver(3, "id:26 stat:DELIVRD", receipted_id("1A")),
+  ])
+  expected = """
+    Messages
+      pending     mtn  BANK -> 2348031234567
+        1/1 pending  a@0 seq 1 id 1A
+
+    Problems
+      a@93  this deliver_sm reads like a receipt, but isn't marked as one
+      a@270  this deliver_sm reads like a receipt, but isn't marked as one
+
+    1 message: 0 delivered, 1 pending, 0 incomplete, 0 unresolved, 0 failed
+    """
+  with_tool(() => {
+    expect run_on(session) == CommandResult {
+      exit_code: 1,
+      stdout: "{expected}\n",
+      stderr: "receipt-matcher: the sessions have 2 problems, listed in the report\n",
+    }
   })
 }
 

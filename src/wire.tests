@@ -83,6 +83,20 @@ pub fn receipt(
     + pdu(0x8000_0005, 1, [0])
 }
 
+pub fn receipted_id(id: Str) -> List<u8> { parameter(0x001e, concat([id, [0]])) }
+pub fn message_state(code: u8) -> List<u8> { parameter(0x0427, [code]) }
+
+// A deliver_sm, without our reply.
+pub fn deliver(
+  sequence: u32,
+  text: [u8],
+  parameters: [u8] = [],
+  esm_class: u8 = 0,
+  source: Str = phone,
+) -> List<u8> {
+  pdu(5, sequence, short_message(source, "BANK", esm_class, text, parameters))
+}
+
 // A receipt in a data_sm, without our reply.
 pub fn data_receipt(
   sequence: u32,
