@@ -14,7 +14,12 @@ table Id  | value: Int {
 
 type Sequence = u32 where 1 <= it <= 2
 type Reply = accept(Id) | throttle | reject
-type State = delivrd | undeliv | enroute
+
+table State | code: u8 {
+  delivrd   | 2
+  undeliv   | 5
+  enroute   | 1
+}
 
 table Reconnection | command: u32 {
   bind_receiver    | 0x01
@@ -29,8 +34,9 @@ table Way      | command: u32 {
   data_sm      | 0x0103
 }
 
-// A receipt may come in a data_sm, and our reply to that may repeat its identifier.
-type Wrapping = deliver_sm | data_sm
+// A receipt may come in a data_sm, and our reply to that may repeat its identifier. One that's
+// unmarked has only its parameters to show what it is.
+type Wrapping = deliver_sm | data_sm | unmarked
 
 // Texts go to one of two phones, and a receipt names either of them, or none.
 type Phone = first | second
@@ -45,6 +51,7 @@ type Step =
   | reply(Sequence, Reply)
   | other_text(Way, Id, is_captured: Bool)  // If it isn't captured, just its reply is.
   | receipt(Id, State, Wrapping, Phone?)
+  | typed(Id, State)  // Somebody types a receipt's text on a phone.
   | reconnect(Reconnection)
 
 // mtn's replies are hexadecimal and its receipts decimal, and glo's are the other way around.
@@ -86,6 +93,14 @@ fn File.encode(self) -> List<u8> {
       state.name.upper_ascii(),
       address(named, "+234"),
     ) + wire.pdu(0x8000_0103, 1, concat([spell(id, @is_mtn), [0]]))
+    :receipt(id, state, :unmarked, named) => wire.deliver(
+      1,
+      "",
+      wire.receipted_id(spell(id, @is_mtn)) + wire.message_state(state.code),
+      source: address(named, ""),
+    ) + wire.pdu(0x8000_0005, 1)
+    :typed(id, state) => wire.deliver(1, wire.receipt_text(spell(id, not @is_mtn), state.name))
+      + wire.pdu(0x8000_0005, 1)
     :reconnect(how) => wire.pdu(how.command, 1)
   })
 }
@@ -153,6 +168,10 @@ fn expected(files: [File]) -> List<Text> {
   for file_number, file in files {
     for step_number, step in file.plain_steps() {
       if step is :other_text(way, _, true) { words.push("a text in a {way.name} isn't followed") }
+      if step is :typed(_, _) {
+        words.push("this deliver_sm reads like a receipt, but isn't marked as one")
+      }
+
       :receipt(id, state, _, named) = step else continue
       var fits = List<Int>()
       for at, each in sent {

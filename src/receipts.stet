@@ -43,6 +43,11 @@ pub data Receipt {
 }
 
 pub fn is_receipt(message: Fields) -> Bool {
+  // No receipt is passed over, and the text, which anybody could have typed, has no say.
+  spec id = fields.identifier_in(message.parameter(0x001e) else [])
+  spec code = message.parameter(0x0427) else []
+  claim result == ((message.esm_class & 0x3c) is 0x04 | 0x20 or (id.size > 0 and code.size > 0))
+
   kind = message.esm_class & type_bits
   kind == final_receipt_type or kind == intermediate_type
 }

@@ -91,6 +91,73 @@ test "a receipt may come in a data_sm" {
   expect of_pdus([pdu(0x0103, 1, body)]).receipts.map(each => each.id) == ["77"]
 }
 
+type Value = absent | empty | blank | given
+
+test "a deliver_sm is a receipt by its esm_class, or by values for both parameters" {
+  (kind, id, state) = (each(0..16), each(Value.all), each(Value.absent, :empty, :given))
+  id_parameter: List<u8> = match id {
+    :absent => []
+    :empty => wire.parameter(0x001e, [])
+    :blank => wire.receipted_id(" ")
+    :given => wire.receipted_id("77")
+  }
+
+  state_parameter: List<u8> = match state {
+    :absent => []
+    :empty | :blank => wire.parameter(0x0427, [])
+    :given => wire.message_state(0)
+  }
+
+  parameters = id_parameter + state_parameter
+  is_marked = kind == 1 or kind == 8
+  is_receipt = is_marked or (id is :given and state is :given)
+  seen = of_pdus([wire.deliver(1, "id:77 stat:DELIVRD", parameters, u8(kind * 4))])
+  expect (seen.receipts.size, seen.problems.size) == if is_receipt { (1, 0) } else { (0, 1) }
+
+  // A data_sm has to be marked.
+  other = of_pdus([pdu(0x0103, 1, wire.data_message("234", "BANK", u8(kind * 4), parameters))])
+  expect (other.receipts.size, other.problems.size) == if is_marked { (1, 0) } else { (0, 1) }
+}
+
+// The pieces of a text from a phone, which may spell out a receipt's parameters, or a whole PDU.
+type Keystrokes =
+  | id(in_capitals: Bool)
+  | stat(in_capitals: Bool)
+  | space
+  | parameters
+  | whole_pdu
+  | byte(u8)
+
+fn type_out(pieces: [Keystrokes]) -> List<u8> {
+  pieces.flat_map(piece => match piece {
+    :id(in_capitals) => concat([if in_capitals { "ID:77" } else { "id:77" }])
+    :stat(in_capitals) => concat([if in_capitals { "Stat:UNDELIV" } else { "stat:DELIVRD" }])
+    :space => concat([" "])
+    :parameters => wire.receipted_id("77") + wire.message_state(2)
+    :whole_pdu => receipt("77")
+    :byte(byte) => concat([[byte]])
+  })
+}
+
+test "whatever is typed on a phone, it's a problem at most" (
+  pieces: List<Keystrokes>,
+  is_payload: Bool,
+) {
+  text = type_out(pieces)
+  delivery = if is_payload or text.size > 254 {
+    wire.deliver(2, "", wire.parameter(0x0424, text))
+  } else {
+    wire.deliver(2, text)
+  }
+
+  sent = submit(2) + accept(2, "77")
+  seen = of_pdus([sent, delivery])
+  expect seen.submissions == of_pdus([sent]).submissions and seen.receipts == []
+
+  lower = text.lower_ascii()
+  expect seen.problems.size == Int(lower.starts_with("id:") and lower.contains("stat:"))
+}
+
 test "a PDU that can't be followed is noted, and reading goes on" {
   odd = each(
     pdu(4, 9, "short"),
