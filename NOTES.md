@@ -24,9 +24,6 @@ SPEC.md is a brief, so these were decided without the owner.
   does, since carriers shorten the one in the text. So with a wrong `receipt_parameter`, a receipt
   whose text isn't in the files can be credited to another. The alternative is to leave it
   unmatched.
-- **Does any carrier send receipts with another esm_class than SMPP's?** They'd be taken for texts
-  from phones and not listed, and their texts would stay `pending`. The alternative is to take any
-  deliver_sm with a receipted_message_id as a receipt.
 - **Does a send in another file count as a resubmission?** Yes, though files have no order and it
   may have been earlier. Otherwise every retry on another connection would be `not resubmitted`.
 
@@ -40,6 +37,7 @@ SPEC.md is a brief, so these were decided without the owner.
 6. Nothing disappears: each submission and each receipt is in the report exactly once, and damaged
    input is listed and changes the exit code.
 7. A receipt is never credited to a text if it names another phone.
+8. Nothing that a person can type on a phone changes a text's status.
 
 ## Other rules
 **Connections and replies**
@@ -52,9 +50,13 @@ SPEC.md is a brief, so these were decided without the owner.
 - A reply with no submission is listed. Its identifier still counts toward "fits two submissions".
 
 **Receipts**
-- A receipt is a deliver_sm or a data_sm whose esm_class says so. Texts from phones are ignored.
-- One that comes before its only submission, in the same file, is unmatched as `too_early`. It may
-  come before the reply.
+- A receipt is a deliver_sm or a data_sm whose esm_class says so, or any deliver_sm that has values
+  for both receipted_message_id and message_state. An empty or blank one has no value.
+- Any other deliver_sm is a text from a phone, and is ignored. But it's listed as a problem if its
+  text begins with `id:` and contains `stat:`, in any letter case. That goes by the bytes as they
+  were sent, so it leaves out a text that's in UCS-2 or has a header.
+- A receipt that comes before its only submission, in the same file, is unmatched as `too_early`. It
+  may come before the reply.
 - An address is a phone number if it's nine or more digits, after an optional `+`. Two phone numbers
   are the same if their last nine digits are.
 - A receipt names another phone if the text's recipient is a phone number, neither of the receipt's

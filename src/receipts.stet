@@ -42,14 +42,24 @@ pub data Receipt {
   verdict: Verdict,
 }
 
+pub fn is_marked(message: Fields) -> Bool {
+  kind = message.esm_class & type_bits
+  kind == final_receipt_type or kind == intermediate_type
+}
+
+// Says whether a deliver_sm is a receipt. Some carriers give the parameters and leave it unmarked.
 pub fn is_receipt(message: Fields) -> Bool {
   // No receipt is passed over, and the text, which anybody could have typed, has no say.
   spec id = fields.identifier_in(message.parameter(0x001e) else [])
   spec code = message.parameter(0x0427) else []
   claim result == ((message.esm_class & 0x3c) is 0x04 | 0x20 or (id.size > 0 and code.size > 0))
 
-  kind = message.esm_class & type_bits
-  kind == final_receipt_type or kind == intermediate_type
+  is_marked(message) or (parameter_id(message) is not none and parameter_state(message) is not none)
+}
+
+pub fn reads_like_one(message: Fields) -> Bool {
+  text = message.user_data
+  text.first_items(3).equals_no_case_ascii("id:") and text.lower_ascii().contains("stat:")
 }
 
 // It's a final receipt that gives a state, and each state that it gives is "delivered".

@@ -101,11 +101,26 @@ test "an intermediate notification is interim, whatever it says" {
   expect receipt("id:1 stat:{each("DELIVRD", "UNDELIV")}", esm_class: 0x20).verdict == :interim
 }
 
-test "only the type bits of esm_class make a receipt" {
+test "of esm_class, only the type bits make a receipt" {
   kind = each(0..16)
   esm_class = u8(kind * 4 + each(0x00, 0x03, 0x40, 0x80))
   body = wire.short_message("234", "BANK", esm_class, "id:1 stat:DELIVRD")
   expect is_receipt(fields.of_short_message(body)) == (kind == 1 or kind == 8)
+}
+
+fn text_reads_like_one(text: Str) -> Bool {
+  reads_like_one(fields.of_short_message(wire.short_message("234", "BANK", 0, text)))
+}
+
+test text_reads_like_one {
+  "id:1 stat:DELIVRD"       => true
+  "iD:STAT:"                => true
+  "id:1 text:thermostat:on" => true
+  " id:1 stat:DELIVRD"      => false
+  "stat:DELIVRD id:1"       => false
+  "id:1 stat DELIVRD"       => false
+  "id 1 stat:DELIVRD"       => false
+  ""                        => false
 }
 
 test "a text from a phone isn't a receipt" {

@@ -259,11 +259,16 @@ fn Traffic.dispatch(
     }
     :deliver => {
       message = fields.of_short_message(frame.body)
-      if receipts.is_receipt(message) { @receipts.push(receipts.read(message, carrier, place)) }
+      if receipts.is_receipt(message) {
+        @receipts.push(receipts.read(message, carrier, place))
+      } else if receipts.reads_like_one(message) {
+        // Somebody could have typed it on a phone, so it can't be credited.
+        @note(place, "this deliver_sm reads like a receipt, but isn't marked as one")
+      }
     }
     :data_message => {
       message = fields.of_data_message(frame.body)
-      if receipts.is_receipt(message) {
+      if receipts.is_marked(message) {
         session.requests.mark_as_receipt(frame.sequence)
         @receipts.push(receipts.read(message, carrier, place))
       } else {

@@ -88,7 +88,9 @@ spec fn accounts_for(command: Int, body: [u8], before: Tally, after: Tally) -> B
   }
 
   if fields.of_short_message(body) returns message {
-    found == Int(receipts.is_receipt(message)) and texts == 0
+    found == Int(receipts.is_receipt(message))
+      and problems == Int(found == 0 and receipts.reads_like_one(message))
+      and texts == 0
   } else {
     problems == 1 and found == 0 and texts == 0
   }
