@@ -1,7 +1,8 @@
 // These tests run the real main on a simulated machine.
 import server/scenarios { CommandResult, run_command, start_command, write_file }
 import ./wire {
-  accept, bind, deliver, message_state, receipt, receipted_id, reject, segment, submit, throttle,
+  accept, bind, deliver, message_state, nack, receipt, receipted_id, reject, segment, submit,
+  throttle,
 }
 
 const profiles_json = `
@@ -265,6 +266,50 @@ test "a text that only reads like a receipt is a problem, and isn't credited" wi
       stdout: "{expected}\n",
       stderr: "receipt-matcher: the sessions have 2 problems, listed in the report\n",
     }
+  })
+}
+
+test "the carrier's refusal of our own reply doesn't fail a text that it accepts" with scenarios {
+  padding = wire.parameter(0x1400, "...")
+  session = concat([
+    deliver(5, "STOP") + wire.pdu(0x8000_0005, 5, [0]),
+    submit(5) + wire.pdu(0x8000_0000, 5, padding, status: 2),
+    wire.pdu(0x8000_0004, 5, concat(["1A", [0], padding])) + receipt("26"),
+  ])
+  expected = """
+    Messages
+      delivered   mtn  BANK -> 2348031234567
+        1/1 delivered  a@90 seq 5 id 1A
+            receipt a@213 id 26 stat DELIVRD err 000
+
+    1 message: 1 delivered, 0 pending, 0 incomplete, 0 unresolved, 0 failed
+    """
+  with_tool(() => {
+    expect run_on(session) == CommandResult { stdout: "{expected}\n" }
+  })
+}
+
+test "a generic_nack stands only if its number is used again before a reply" with scenarios {
+  session = concat([
+    submit(5, to: "2348030000001") + nack(5, 2),
+    submit(5, to: "2348030000002") + accept(5, "1A"),
+    submit(6, to: "2348030000003") + nack(6, 0x58) + accept(6, "1B"),
+    receipt("26", source: "2348030000002"),
+  ])
+  expected = """
+    Messages
+      failed      mtn  BANK -> 2348030000001
+        1/1 rejected  a@0 seq 5 status 0x02
+      delivered   mtn  BANK -> 2348030000002
+        1/1 delivered  a@90 seq 5 id 1A
+            receipt a@292 id 26 stat DELIVRD err 000
+      pending     mtn  BANK -> 2348030000003
+        1/1 pending  a@183 seq 6 id 1B
+
+    3 messages: 1 delivered, 1 pending, 0 incomplete, 0 unresolved, 1 failed
+    """
+  with_tool(() => {
+    expect run_on(session) == CommandResult { stdout: "{expected}\n" }
   })
 }
 
