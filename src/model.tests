@@ -49,6 +49,8 @@ type Step =
   | submit(Sequence, Phone)
   | exchange(Sequence, Phone, Reply)  // A submission and its reply at once.
   | reply(Sequence, Reply)
+  | nack(Sequence, throttles: Bool)
+  | nacked_exchange(Sequence, Phone, throttles: Bool, Reply)  // A nack comes between the two.
   | other_text(Way, Id, is_captured: Bool)  // If it isn't captured, just its reply is.
   | receipt(Id, State, Wrapping, Phone?)
   | typed(Id, State)  // Somebody types a receipt's text on a phone.
@@ -63,10 +65,14 @@ fn spell(id: Id, in_hex: Bool) -> Text {
 
 fn File.plain_steps(self) -> List<Step> {
   @steps.flat_map(step => {
-    steps: List<Step> = if step is :exchange(n, to, reply) {
-      [:submit(n, to), :reply(n, reply)]
-    } else {
-      [step]
+    steps: List<Step> = match step {
+      :exchange(n, to, reply) => [:submit(n, to), :reply(n, reply)]
+      :nacked_exchange(n, to, throttles, reply) => [
+        :submit(n, to),
+        :nack(n, throttles),
+        :reply(n, reply),
+      ]
+      else => [step]
     }
 
     steps
@@ -75,11 +81,12 @@ fn File.plain_steps(self) -> List<Step> {
 
 fn File.encode(self) -> List<u8> {
   @plain_steps().flat_map(step => match step {
-    :submit(sequence, to) | :exchange(sequence, to, _) =>
-      wire.submit(sequence, to: address(to, "234"))
+    :exchange(_, _, _) | :nacked_exchange(_, _, _, _) => panic("this isn't a plain step")
+    :submit(sequence, to) => wire.submit(sequence, to: address(to, "234"))
     :reply(sequence, :accept(id)) => wire.accept(sequence, spell(id, @is_mtn))
     :reply(sequence, :throttle) => wire.throttle(sequence)
     :reply(sequence, :reject) => wire.reject(sequence)
+    :nack(sequence, throttles) => wire.nack(sequence, if throttles { 0x58 } else { 2 })
     :other_text(way, id, is_captured) => {
       text = wire.pdu(way.command, 1, wire.data_message("BANK", wire.phone, 0, []))
       reply = wire.pdu(0x8000_0000 + way.command, 1, concat([spell(id, @is_mtn), [0]]))
@@ -113,6 +120,7 @@ data Sent {
   step: Int = 0,
   to: Phone? = none,
   is_contested: Bool = false,
+  is_only_nacked: Bool = false,
   replies: List<Reply> = [],
 }
 
@@ -136,10 +144,20 @@ fn pair(file: File, file_number: Int, number: Int) -> List<Sent> {
 
       due += 1
       for at in open { sent[at].is_contested = open.size > 1 }
+    } else if step is :nack(n, throttles) and n == number and due > 0 {
+      for at in open {
+        sent[at].replies.push(if throttles { :throttle } else { :reject })
+        sent[at].is_only_nacked = not sent[at].is_contested
+      }
+
+      due -= 1
     } else if step is :reply(n, reply) and n == number {
       if due > 0 {
         for at in open { sent[at].replies.push(reply) }
         due -= 1
+      } else if open is [at] and sent[at].is_only_nacked {
+        sent[at].replies = [reply]
+        sent[at].is_only_nacked = false
       } else if not (open.last() is some(at) and sent[at].replies.has(reply)) {
         sent.push(Sent { is_mtn: file.is_mtn, is_seen: false, replies: [reply] })
       }

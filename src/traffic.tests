@@ -241,3 +241,21 @@ test "a submission takes the carrier's answer, and never one of ours" (
   expect of_pdus([waiting, pdu(0x8000_0000, 1, status: 0x58)]).answers()
     == [if could_be_ours { :unanswered } else { :throttled }]
 }
+
+test "a submission's first submit_sm_resp is its answer, whatever nacks come around it" (
+  earlier: List<Step>,
+  between_nacks: List<List<Step>>,
+  throttles: Bool,
+) {
+  var open = List<(Request, Number)>()
+  nack = wire.nack(1, if throttles { 0x58 } else { 2 })
+  var waiting = exchange(earlier, edit open) + submit(1)
+  for steps in between_nacks { waiting.append(nack + exchange(steps, edit open)) }
+
+  (reply, answer): (List<u8>, Answer) = each(
+    (accept(1, "77"), Answer.accepted("77")),
+    (throttle(1), Answer.throttled),
+    (reject(1), Answer.rejected(0x0b)),
+  )
+  expect of_pdus([waiting, reply, nack, accept(1, "78")]).answers() == [answer]
+}
