@@ -47,6 +47,9 @@ SPEC.md is a brief, so these were decided without the owner.
 - Only ESME_RTHROTTLED (0x58) is throttling. Any other error is a rejection.
 - A generic_nack answers a submission, unless another request with that number is also unanswered.
   An unknown command counts as a request. A bind doesn't, and nor does a reply.
+- If a generic_nack has rejected or throttled a submission, the first submit_sm_resp with its number
+  is its answer instead, provided that it comes on that connection before the number is submitted
+  again. The nack is then not listed. Submissions that are `ambiguous` stay so.
 - A reply with no submission is listed. Its identifier still counts toward "fits two submissions".
 
 **Receipts**

@@ -5,7 +5,12 @@ import ./submissions { Answer, Place, Submission, texts_at }
 
 // The latest submission under one sequence number. If the number was used again before it was
 // answered, `rival` is the use before, and a reply could be for either until each has had one.
-type Usage { latest: Size, rival: Size?, replies_due: Int }
+type Usage {
+  latest: Size,
+  rival: Size?,
+  replies_due: Int,
+  is_only_nacked: Bool = false,  // Its answer came in a generic_nack, which a reply can overrule.
+}
 
 pub type Connection {
   pub readonly submissions: List<Submission> = [],
@@ -17,6 +22,9 @@ pub type Connection {
         has_sequence(@submissions, rival, sequence)
           and @submissions[rival].answer is :contested
           and @submissions[entry.latest].answer is :contested
+          and not entry.is_only_nacked
+      } else if entry.is_only_nacked {
+        entry.replies_due == 0 and @submissions[entry.latest].keys.size == 0
       } else {
         entry.replies_due == 0
           or (entry.replies_due == 1 and @submissions[entry.latest].keys.size == 0)
@@ -32,6 +40,12 @@ pub fn Connection.new() -> Connection { Connection {} }
 
 pub fn Connection.awaits(self, sequence: u32) -> Bool {
   @numbers.get(sequence) is some(entry) and entry.replies_due > 0
+}
+
+// A generic_nack may have been for one of our own replies, which have the carrier's numbers. So the
+// submission that it refused still takes a submit_sm_resp, until its number is used again.
+pub fn Connection.takes(self, sequence: u32, is_nack: Bool) -> Bool {
+  @awaits(sequence) or (not is_nack and @numbers.get(sequence)?.is_only_nacked == true)
 }
 
 // Says whether this was the last identifier to be given under this number.
@@ -69,10 +83,16 @@ pub fn Connection.submit(edit self, take submission: Submission) {
   @numbers[sequence] = Usage { latest, rival: earlier.latest, replies_due: earlier.replies_due + 1 }
 }
 
-// Returns false if no submission awaits this reply.
-pub fn Connection.reply(edit self, sequence: u32, take answer: Answer, key: Key?) -> Bool {
-  proved require key is none or answer is :accepted(_)
-  claim result == (old self).awaits(sequence)
+// Returns false if no submission takes this reply.
+pub fn Connection.reply(
+  edit self,
+  sequence: u32,
+  take answer: Answer,
+  key: Key?,
+  is_nack: Bool = false,
+) -> Bool {
+  proved require key is none or (answer is :accepted(_) and not is_nack)
+  claim result == (old self).takes(sequence, is_nack)
   claim @submissions.size == (old @submissions).size
   claim every place: Place {
     texts_at(@submissions, place) == texts_at(old @submissions, place)
@@ -91,7 +111,7 @@ pub fn Connection.reply(edit self, sequence: u32, take answer: Answer, key: Key?
       and every held in after.keys { before.keys.has(held) or held == key }
   }
 
-  // An awaited reply isn't lost.
+  // A reply that's taken isn't lost.
   claim if result {
     any after in @submissions {
       after.sequence == sequence
@@ -100,7 +120,7 @@ pub fn Connection.reply(edit self, sequence: u32, take answer: Answer, key: Key?
     }
   }
 
-  if not @awaits(sequence) { return false }
+  if not @takes(sequence, is_nack) { return false }
   edit entry = @numbers[sequence]
   if key is some(given) { @submissions[entry.latest].keys.push(given) }
   if entry.rival is some(rival) {
@@ -110,7 +130,8 @@ pub fn Connection.reply(edit self, sequence: u32, take answer: Answer, key: Key?
     @submissions[entry.latest].answer = answer
   }
 
-  entry.replies_due -= 1
+  if not entry.is_only_nacked { entry.replies_due -= 1 }
+  entry.is_only_nacked = is_nack and entry.rival is none
   true
 }
 

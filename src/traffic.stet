@@ -250,11 +250,19 @@ fn Traffic.dispatch(
     // A file may go on after a reconnection, where the sequence numbers start again.
     :bind | :unbind_reply => @close(edit session)
     :submit => @add_submission(edit session, carrier, place, frame)
-    :submit_reply => @add_reply(edit session, carrier, place, frame.sequence, answer_in(frame))
+    :submit_reply =>
+      @add_reply(edit session, carrier, place, frame.sequence, answer_in(frame), is_nack: false)
     :generic_nack => {
       // Either side may send this, so it only refuses a submission if it can be for nothing else.
       if not session.requests.reply(frame.sequence) {
-        @add_reply(edit session, carrier, place, frame.sequence, refusal(frame.status))
+        @add_reply(
+          edit session,
+          carrier,
+          place,
+          frame.sequence,
+          refusal(frame.status),
+          is_nack: true,
+        )
       }
     }
     :deliver => {
@@ -339,13 +347,16 @@ fn Traffic.add_reply(
   place: Place,
   sequence: u32,
   answer: Answer,
+  is_nack: Bool,
 ) {
+  proved require not (is_nack and answer is :accepted(_))
+
   key = if answer is :accepted(id) { carrier.reply_key(id) } else { none }
   if answer is :accepted(_) and key is none {
     @note(place, "this reply's identifier isn't in the notation that the profile gives")
   }
 
-  if session.connection.reply(sequence, answer, key) { return }
+  if session.connection.reply(sequence, answer, key, is_nack) { return }
   @stray_replies.push(StrayReply { place, sequence, answer })
   if key is some(given) and not session.connection.was_last_given(sequence, given) {
     @add_unread(carrier, place, sequence, answer)

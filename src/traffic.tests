@@ -79,6 +79,25 @@ test "our generic_nack to an alert_notification doesn't reject a text" {
   expect seen.answers() == [:accepted("77")] and seen.stray_replies == []
 }
 
+test "only the first submit_sm_resp overrules a nack, and other replies are listed" {
+  seen = of_pdus([submit(1), wire.nack(1, 2), wire.nack(1, 3), accept(1, "77"), accept(1, "78")])
+  expect seen.answers() == [:accepted("77")]
+  expect seen.stray_replies.map(reply => reply.answer) == [:rejected(3), :accepted("78")]
+}
+
+test "a reply on another connection doesn't overrule a nack" {
+  refused = submit(1) + wire.nack(1, 2)
+  seen = each(of_files([refused, accept(1, "77")]), of_pdus([refused, bind(), accept(1, "77")]))
+  expect seen.answers() == [:rejected(2)] and seen.stray_replies.size == 1
+}
+
+test "submissions that share a number stay contested after a nack" {
+  (nack, reply) = (wire.nack(1, 2), accept(1, "77"))
+  seen =
+    of_pdus([submit(1), submit(1), each(nack + reply, reply + nack, nack + nack), accept(1, "78")])
+  expect seen.answers() == [:contested, :contested] and seen.stray_replies.size == 1
+}
+
 test "spaces around a reply's identifier are dropped, and addresses are kept as they are" {
   seen = of_pdus([wire.segment(2, 1, 2, to: "+234", sender: "Bank"), accept(2, " 77 ")])
   expect seen.answers() == [:accepted("77")] and seen.problems == []
