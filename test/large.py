@@ -33,9 +33,9 @@ def accept(sequence, identifier):
     return pdu(0x80000004, sequence, b"%X\0" % identifier)
 
 
-def receipt(identifier, state=b"DELIVRD"):
+def receipt(identifier, state=b"DELIVRD", source=b"234"):
     text = b"id:%020d sub:001 dlvrd:001 stat:%s err:000 text:" % (identifier, state)
-    return pdu(5, 1, message(b"234", b"BANK", 4, text)) + pdu(0x80000005, 1, b"\0")
+    return pdu(5, 1, message(source, b"BANK", 4, text)) + pdu(0x80000005, 1, b"\0")
 
 
 def tally(sessions):
@@ -79,7 +79,8 @@ def campaign():
         state, status = {0: (b"EXPIRED", "failed"), 1: (b"ENROUTE", "pending")}.get(
             n % 10, (b"DELIVRD", "delivered")
         )
-        receipts += [receipt(identifier), receipt(identifier + 1, state)]
+        source = b"+%d" % phone
+        receipts += [receipt(identifier, source=source), receipt(identifier + 1, state, source)]
         expected[status] += 1
     return check("campaign", [receipts[::-1], first, second], expected)
 
@@ -110,6 +111,13 @@ def collisions(limit):
     deliveries = [pdu(5, 1, message(b"234", b"BANK", 0, b"STOP"))] * COUNT
     nacks = [pdu(0x80000000, 1, status=3)] * COUNT
     check("one request number", [deliveries + nacks], {}, limit)
+
+    nacked = [segment(1, n, 1, 1, b"a") + nacks[0] + accept(1, n) + receipt(n) for n in every]
+    check("one sequence number, nacked each time", [nacked], {"delivered": COUNT}, limit)
+
+    text = [segment(1, 2348030000001, 1, 1, b"a"), accept(1, 7)]
+    others = [receipt(7, source=b"%d" % (2348040000000 + n)) for n in every]
+    check("other phones", [text, others], {"pending": 1, "other_phone": COUNT}, limit)
 
 
 # The limit follows the campaign's time, so that it suits any machine.
