@@ -1,31 +1,12 @@
 # Notes
 
 ## Open questions
-SPEC.md is a brief, so these were decided without the owner.
-
-- **What is a session file?** It's taken to be SMPP 3.4: the PDUs of both directions, whole and in
-  the order that they passed, with no timestamps and no packet headers.
-- **What if two final receipts disagree?** Files have no order, so neither wins. The segment is
-  `conflicting`, and its text is `unresolved`.
-- **Is ACCEPTD final?** It's taken as interim, as carriers use it, though SMPP 5.0 calls it final.
-- **What if a receipt's text and its parameter each give a state, and one is unfamiliar?** The
-  segment is `unknown`, since the unfamiliar one may contradict the other. So a carrier that has its
-  own word for DELIVRD gets no text reported as delivered until the program learns that word.
-- **Do you send a single accepted segment again?** It's assumed that you may. If texts A and B go to
-  one phone with one reference, A's first half and then B's second could be repeats or a third text,
-  so all of them are `unresolved`. If you never do, they could be reported as three texts.
-- **Is a text that's sent again whole one text or two?** Two, each with its own status, if both were
-  sent in order. So both are `failed` if each lost a different segment, though the phone has them
-  all. The same goes for a second sending that stops at a refusal.
-- **Can two texts with one reference be on their way to one phone at once?** It's assumed not. If
-  they are, or if the files hold only part of each, halves of both can pass for one `delivered`
-  text. The alternative is to call every text `unresolved` that shares its reference with another.
-- **Should a receipt count if it quotes two different identifiers?** It fits whatever either one
-  does, since carriers shorten the one in the text. So with a wrong `receipt_parameter`, a receipt
-  whose text isn't in the files can be credited to another. The alternative is to leave it
-  unmatched.
-- **Does a send in another file count as a resubmission?** Yes, though files have no order and it
-  may have been earlier. Otherwise every retry on another connection would be `not resubmitted`.
+- **Are nine digits enough to tell phones apart?** They're what you asked for, but a Nigerian mobile
+  number has ten after its 0. So 0703 000 0001, 0803 000 0001 and 0903 000 0001 count as one phone,
+  and one's receipt can still be credited to another's text with the same identifier.
+- **Does any carrier put both receipted_message_id and message_state on a text that a person
+  wrote?** It's assumed not, since SMPP has them only on receipts. Such a deliver_sm is a receipt
+  like any other, so an `id:` or a `stat:` in its text would count.
 
 ## Rules that always hold
 1. A text is never reported as delivered unless every one of its segments has a successful receipt.
@@ -41,6 +22,7 @@ SPEC.md is a brief, so these were decided without the owner.
 
 ## Other rules
 **Connections and replies**
+- A session file is SMPP 3.4, with no timestamps and no packet headers.
 - A bind or an unbind_resp inside a file begins a new connection.
 - If a sequence number is used again before it's answered, those submissions are `ambiguous`, even
   if a reply throttles one. So is each later use, until the replies have caught up.
@@ -67,9 +49,15 @@ SPEC.md is a brief, so these were decided without the owner.
   blank, masked, swapped and respelled addresses still match.
 - Such a receipt is unmatched as `other_phone`, whatever its state, and affects no status. The other
   reasons come first, so one that fits two submissions is unresolved whichever phone it names.
-- An intermediate notification is always interim, as are ENROUTE, ACCEPTD and SCHEDLD.
+- An intermediate notification is always interim, as are ENROUTE, ACCEPTD and SCHEDLD. That's how
+  carriers use ACCEPTD, though SMPP 5.0 calls it final.
+- If one final receipt reports success and another failure, neither wins. The segment is
+  `conflicting`, and its text is `unresolved`.
 - UNKNOWN, an unfamiliar state, or a text and a parameter that disagree make a segment `unknown`,
-  unless another receipt reports success or failure.
+  unless another receipt reports success or failure. An unfamiliar state does so even beside one
+  that says "delivered".
+- A receipt that quotes two different identifiers fits whatever either one does. So with a wrong
+  `receipt_parameter`, one whose text isn't in the files can be credited to another.
 - Spaces around an identifier are dropped.
 - In a number, letter case, leading zeros and a hexadecimal 0x don't matter. It may have 78 digits.
 
@@ -77,11 +65,17 @@ SPEC.md is a brief, so these were decided without the owner.
 - Segments belong together if they have the same carrier, sender, recipient, reference and total.
 - A segment that's sent more than once has arrived if any attempt did. Otherwise it's `pending` if
   any attempt is, or else `unresolved` if any is. It's `failed` only if they all failed.
+- Two texts with one reference are assumed not to be on their way to one phone at once.
 - Texts that share a reference are told apart if each was sent in order on one connection, and
   there's a segment number at which they all have different words. Whole copies, and a text that
   stops at a refusal, are left out of that comparison.
 - Otherwise they make a single message. It's `unresolved` and marked as tangled, if two segments
   have one number and different words.
+- Any accepted segment may be sent again. So if texts A and B share a phone and a reference, and A's
+  first half and B's second follow them, all of those are `unresolved`.
+- A text that's sent again whole counts as two, each with its own status, if both were sent in
+  order. So both are `failed` if each lost a different segment. The same goes for a second sending
+  that stops at a refusal.
 - A throttled attempt is `resubmitted` if the same words went to the same phone without being
   throttled, later in that file or in any other of that carrier's. The sender has to be the same
   too, as do a segment's reference and numbers.
@@ -89,8 +83,6 @@ SPEC.md is a brief, so these were decided without the owner.
 **Problems**
 - A bad length ends its file. Other damage loses just that PDU, and a damaged submit_sm is listed as
   a problem and not as a message.
-- Lengths are trusted. A PDU that's cut off in the middle of a file is read with the bytes that
-  follow it, and if it then ends just where another PDU does, the loss may not be noticed.
 - Texts sent by submit_multi or data_sm aren't followed. Each is listed as a problem, and its
   identifier counts toward "fits two submissions". So does the one in any data_sm_resp that could be
   the carrier's.
