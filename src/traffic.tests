@@ -147,6 +147,8 @@ type Keystrokes =
   | whole_pdu
   | byte(u8)
 
+const longest_payload = 65_535  // A parameter's length has 16 bits.
+
 fn type_out(pieces: [Keystrokes]) -> List<u8> {
   pieces.flat_map(piece => match piece {
     :id(in_capitals) => concat([if in_capitals { "ID:77" } else { "id:77" }])
@@ -162,7 +164,8 @@ test "whatever is typed on a phone, it's a problem at most" (
   pieces: List<Keystrokes>,
   is_payload: Bool,
 ) {
-  text = type_out(pieces)
+  typed = type_out(pieces)
+  text = typed.first_items(longest_payload)
   delivery = if is_payload or text.size > 254 {
     wire.deliver(2, "", wire.parameter(0x0424, text))
   } else {
@@ -175,6 +178,12 @@ test "whatever is typed on a phone, it's a problem at most" (
 
   lower = text.lower_ascii()
   expect seen.problems.size == Int(lower.starts_with("id:") and lower.contains("stat:"))
+}
+
+test "the longest text from a phone is read to its end" {
+  text = "id:77".pad_end(longest_payload - 5) + "stat:"
+  seen = of_pdus([wire.deliver(2, "", wire.parameter(0x0424, text))])
+  expect seen.receipts == [] and seen.problems.size == 1
 }
 
 test "a PDU that can't be followed is noted, and reading goes on" {
