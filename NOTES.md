@@ -1,12 +1,11 @@
 # Notes
 
 ## Open questions
-- **Are nine digits enough to tell phones apart?** They're what you asked for, but a Nigerian mobile
-  number has ten after its 0. So 0703 000 0001, 0803 000 0001 and 0903 000 0001 count as one phone,
-  and one's receipt can still be credited to another's text with the same identifier.
-- **Does any carrier put both receipted_message_id and message_state on a text that a person
-  wrote?** It's assumed not, since SMPP has them only on receipts. Such a deliver_sm is a receipt
-  like any other, so an `id:` or a `stat:` in its text would count.
+- **Should a send be billed if its sequence number was used twice at once?** It isn't known which
+  reply is whose, so it isn't counted as accepted, even if both replies accept. Nor is it a refused
+  send, so a one-part one has a line of its own, which is `unresolved`.
+- **Should tangled texts be billed as one?** They're one message, so they're one line, and `accepted`
+  counts each segment number once. Two two-part texts that were tangled are billed as 2, and not 4.
 
 ## Rules that always hold
 1. A text is never reported as delivered unless every one of its segments has a successful receipt.
@@ -16,9 +15,12 @@
 5. A receipt finds its text on any connection to the same carrier, in the notation that the
    carrier's profile gives, and never finds another carrier's text.
 6. Nothing disappears: each submission and each receipt is in the report exactly once, and damaged
-   input is listed and changes the exit code.
+   input is listed there and changes the exit code.
 7. A receipt is never credited to a text if it names another phone.
 8. Nothing that a person can type on a phone changes a text's status.
+9. A statement never shows another customer's text.
+10. Every attempt counts in exactly one line, and a customer's totals agree with its statement.
+11. A line is `delivered` only if each of its segments has a successful receipt.
 
 ## Other rules
 **Connections and replies**
@@ -40,6 +42,8 @@
 - Any other deliver_sm is a text from a phone, and is ignored. But it's listed as a problem if its
   text begins with `id:` and contains `stat:`, in any letter case. That goes by the bytes as they
   were sent, so it leaves out a text that's in UCS-2 or has a header.
+- No carrier is taken to put both of those parameters on a text that a person wrote. A deliver_sm
+  that has them is a receipt like any other, so an `id:` or a `stat:` in its text counts.
 - A receipt that comes before its only submission, in the same file, is unmatched as `too_early`. It
   may come before the reply.
 - An address is a phone number if it's nine or more digits, after an optional `+`. Two phone numbers
@@ -87,3 +91,27 @@
   identifier counts toward "fits two submissions". So does the one in any data_sm_resp that could be
   the carrier's.
 - A session file that's named twice is refused.
+
+**Lines of a statement**
+- "First", "next" and "last" go by the files' order on the command line, and then by position.
+- Each message is a line with its status, and the line has its throttled attempts too. A text whose
+  attempts were all throttled is one line, `unsent`, even if it's tangled with another such text.
+- A one-part send that was throttled, rejected or never answered joins the next accepted one-part
+  send in its file with the same carrier, sender, recipient and words, or else the first in another
+  file. Those that find none make one line together. Two accepted ones are never joined. The status
+  follows the rule for a segment that's sent more than once.
+- Segment 1 of 1 is a one-part send. Words are compared as the bytes that were sent, with any header.
+- A segment arrived at the earliest valid `done date:` of the successful receipts of all its
+  attempts. That's YYMMDDhhmm in 2000 to 2099, as the carrier wrote it, with no change of time zone.
+  Seconds may follow, and are dropped, but have to be 00 to 59. One after `text:` isn't read.
+- A failed line's reason comes from the last unthrottled attempt at its lowest failed segment. It's
+  the state and any error of that attempt's first failing receipt, or else its refusal.
+- A damaged submit_sm isn't an attempt, so it's in no line and isn't billed.
+
+**Customers**
+- A sender's bytes are read as Latin-1, and then compared exactly with those in the customers file.
+- A customer may have no senders, or list one twice. A customer that's named twice is refused.
+- `--save` writes before anything is printed, in the order of the names. It stops at the first file
+  that it can't write, and then prints nothing. It won't write through a symbolic link in DIR, and
+  leaves other files there alone, even a former customer's.
+- A field isn't altered for a spreadsheet, even if it begins with `=` or `+`.
