@@ -1,6 +1,7 @@
 // Reads a delivery receipt, from its optional parameters and from the text that SMPP 3.4's
 // appendix B suggests: "id:255 sub:001 dlvrd:001 ... stat:DELIVRD err:000 text:Hello".
 import codec
+import time
 import ./fields { Fields, latin1 }
 import ./identifiers { Key }
 import ./phones { Phone }
@@ -40,6 +41,7 @@ pub data Receipt {
   state: Text?,
   error: Text?,
   verdict: Verdict,
+  done: Moment?,  // This is by the carrier's clock, to the minute.
 }
 
 pub fn is_marked(message: Fields) -> Bool {
@@ -99,6 +101,7 @@ pub fn read(message: Fields, carrier: Carrier, place: Place) -> Receipt {
     state,
     error: text_field(message.user_data, "err"),
     verdict: if is_intermediate { :interim } else { verdict },
+    done: done_date(message.user_data),
   }
 }
 
@@ -162,4 +165,29 @@ fn text_field(text: [u8], name: Str) -> Text? {
   }
 
   none
+}
+
+// This field's name is two words, and `submit date:` has the same second one.
+fn done_date(text: [u8]) -> Moment? {
+  (before_padding, _) = text.cut(0)
+  var follows_done = false
+  for word in before_padding.words() {
+    label = word.first_items(5)
+    if label.equals_no_case_ascii("text:") { break }
+    if follows_done and label.equals_no_case_ascii("date:") { return minute_of(word[5..]) }
+    follows_done = word.equals_no_case_ascii("done")
+  }
+
+  none
+}
+
+// Reads YYMMDDhhmm or YYMMDDhhmmss. Returns none unless it's a real date and time.
+fn minute_of(digits: [u8]) -> Moment? {
+  if digits.size is not 10 | 12 { return none }
+  var pairs = [0; 6]
+  for at in 0..digits.size / 2 { pairs[at] = try digits[2 * at..2 * at + 2].parse_digits(10) }
+  [year, month, day, hour, minute, second] = pairs
+  if second > 59 { return none }
+  date = try time.Date.of(2000 + year, month, day)
+  date.at(try time.TimeOfDay.of(hour, minute, 0))
 }

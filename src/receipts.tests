@@ -127,3 +127,36 @@ test "a text from a phone isn't a receipt" {
   body = wire.short_message("234", "BANK", each(0x00, 0x40, 0x08, 0x10), "id:1 stat:DELIVRD")
   expect not is_receipt(fields.of_short_message(body))
 }
+
+fn done_in(text: Str) -> Text {
+  if receipt(text).done is some(moment) { "{moment}" } else { "none" }
+}
+
+test done_in {
+  "submit date:2701071159 done date:2701071205" => "2027-01-07T12:05:00.000Z"
+  "done date:2701071205 submit date:2701071159" => "2027-01-07T12:05:00.000Z"
+  "Done Date:2701071205\u{0}padding"            => "2027-01-07T12:05:00.000Z"
+  "submit date:2701071159"                      => "none"
+  "done stat:DELIVRD submit date:2701071159"    => "none"
+  "undone date:2701071205"                      => "none"
+  "stat:DELIVRD Text:Hi done date:2701071205"   => "none"
+}
+
+fn done_at(digits: Str) -> Text { done_in("id:1 done date:{digits} stat:DELIVRD") }
+
+test done_at {
+  "270107120559"   => "2027-01-07T12:05:00.000Z"
+  "0002290000"     => "2000-02-29T00:00:00.000Z"
+  "9912312359"     => "2099-12-31T23:59:00.000Z"
+  "2702291200"     => "none"
+  "2713011200"     => "none"
+  "2701001200"     => "none"
+  "2701072400"     => "none"
+  "2701071260"     => "none"
+  "270107120560"   => "none"
+  "2701071205xx"   => "none"
+  "27010712055"    => "none"
+  "+701071205"     => "none"
+  "20270107120559" => "none"
+  ""               => "none"
+}
