@@ -57,7 +57,7 @@ pub spec fn is_text(submissions: [Submission], group: Group) -> Bool {
     and (group.is_tangled or has_one_wording(submissions, group.attempts))
 }
 
-spec fn times_grouped(groups: [Group], at: Size) -> Int {
+pub spec fn times_grouped(groups: [Group], at: Size) -> Int {
   groups.sum(each => each.attempts.count(member => member == at))
 }
 

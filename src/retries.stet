@@ -1,0 +1,80 @@
+// Joins the attempts at each one-part text. Such a text has no reference, so a retry is known only
+// by having the same words.
+import ./grouping { Group }
+import ./submissions { Content, Submission }
+
+pub spec fn is_one_part(submission: Submission) -> Bool {
+  submission.content is not none and submission.segment_count() == 1
+}
+
+// Both are one-part sends, with the same carrier, sender, recipient and words.
+spec fn are_alike(a: Submission, b: Submission) -> Bool {
+  is_one_part(a)
+    and is_one_part(b)
+    and a.content?.carrier == b.content?.carrier
+    and a.content?.sender == b.content?.sender
+    and a.content?.recipient == b.content?.recipient
+    and a.content?.user_data == b.content?.user_data
+}
+
+// The attempts are alike, and the carrier accepted at most one.
+pub spec fn is_one_text(submissions: [Submission], attempts: [Size]) -> Bool {
+  attempts.size > 0 and every at in attempts {
+    at < submissions.size and every other in attempts {
+      other < submissions.size
+        and are_alike(submissions[at], submissions[other])
+        and if submissions[at].answer is :accepted(_)
+            and submissions[other].answer is :accepted(_) {
+              at == other
+            }
+    }
+  }
+}
+
+// Returns a group for each one-part text, with its throttled attempts.
+pub fn one_part_texts(submissions: [Submission]) -> List<Group> {
+  claim every each in result { is_one_text(submissions, each.attempts) }
+  claim every at: Size {
+    grouping.times_grouped(result, at)
+      == Int(at < submissions.size and is_one_part(submissions[at]))
+  }
+
+  var alike = Map<Content, List<Size>>()
+  for at, submission in submissions {
+    if words_of(submission) is some(words) { alike.get_or_insert(words, []).push(at) }
+  }
+
+  var groups = List<Group>()
+  for sends in alike.values() { groups.append(join(submissions, sends)) }
+  groups
+}
+
+// Returns none unless it's a one-part send. Segment 1 of 1 is one, whatever its reference.
+fn words_of(submission: Submission) -> Content? {
+  if submission.segment_count() != 1 { return none }
+  Content { ..try submission.content, part: none }
+}
+
+// Splits sends that are alike into texts.
+fn join(submissions: [Submission], sends: [Size]) -> List<Group> {
+  accepted = sends.filter(at => submissions[at].answer is :accepted(_))
+  var texts = Map<Size?, List<Size>>()
+  for at in sends {
+    texts.get_or_insert(joins(submissions, accepted, at), []).push(at)
+  }
+
+  texts.values().map(attempts => Group { attempts })
+}
+
+// Returns the send whose text this one belongs to, which may be itself, or none if it finds none.
+fn joins(submissions: [Submission], accepted: [Size], at: Size) -> Size? {
+  if submissions[at].answer is :accepted(_) | :contested { return at }
+
+  file = submissions[at].place.file
+  next = accepted.get(accepted.partition_point(send => send < at))
+  if next is some(send) and submissions[send].place.file == file { return send }
+  if accepted.first() is some(send) and submissions[send].place.file != file { return send }
+
+  // No earlier file has an accepted send, so the next one is the first in another file.
+  next
+}

@@ -1,0 +1,70 @@
+import ./samples { of_files, of_pdus }
+import ./wire { accept, reject, segment, submit, throttle }
+
+// Each word of `plan` is a send, whose first letter is its words. After it, ! means throttled, #
+// rejected and ? unanswered. A | begins another file. Returns the texts' words.
+fn joined(plan: Str) -> Text {
+  var files = List<List<u8>>(), words = List<Text>()
+  for file in plan.split('|') {
+    var bytes = List<u8>()
+    for word in file.words() {
+      words.push(word)
+      sequence = u32(words.size)
+      bytes.append(submit(sequence, word.first_bytes(1)))
+      if word.ends_with("!") { bytes.append(throttle(sequence)) }
+      if word.ends_with("#") { bytes.append(reject(sequence)) }
+      if word.size == 2 { bytes.append(accept(sequence, "{sequence}")) }
+    }
+
+    files.push(bytes)
+  }
+
+  texts = one_part_texts(of_files(files).submissions).sorted_by(text => text.attempts[0])
+  texts.map(text => text.attempts.map(at => words[at]).join(" ")).join(", ")
+}
+
+test joined {
+  "A1! A2# A3? A4"      => "A1! A2# A3? A4"
+  "A1 A2"               => "A1, A2"
+  "A1# B1"              => "A1#, B1"
+  "A1# A2 A3# A4"       => "A1# A2, A3# A4"
+  "A1 A2# A3!"          => "A1, A2# A3!"
+  "A1# | A2? | A3!"     => "A1# A2? A3!"
+  "A1 A2 | A3#"         => "A1 A3#, A2"
+  "A1 | A2# A3"         => "A1, A2# A3"
+  "A1 | A2 A3# | A4"    => "A1 A3#, A2, A4"
+  "A1 A2# | A3 A4 | A5" => "A1, A2# A3, A4, A5"
+  "A1 A2# | A3#"        => "A1 A3#, A2#"
+}
+
+fn attempts_in(pdus: [List<u8>]) -> List<List<Size>> {
+  one_part_texts(of_pdus(pdus).submissions).map(text => text.attempts)
+}
+
+test "a send from another sender, or to another phone, isn't a retry" {
+  other = each(submit(2, sender: "SHOP"), submit(2, to: "08031234567"))
+  expect attempts_in([submit(1), reject(1), other, accept(2, "7")]) == [[0], [1]]
+}
+
+test "sends whose replies can't be told apart are joined to nothing" {
+  contested = concat([submit(2), submit(2), accept(2, "7"), reject(2)])
+  expect attempts_in([submit(1), reject(1), contested, submit(3), accept(3, "8")])
+    == [[0, 3], [1], [2]]
+}
+
+// Its numbers are in SAR parameters, so its words are the same as a plain send's.
+fn numbered(sequence: u32, total: u8) -> List<u8> {
+  numbers =
+    wire.parameter(0x020c, [0, 9]) + wire.parameter(0x020e, [total]) + wire.parameter(0x020f, [1])
+  wire.pdu(4, sequence, wire.short_message("BANK", wire.phone, 0, "Hello", numbers))
+}
+
+test "segment 1 of 1 is a one-part send, and segment 1 of 2 isn't" {
+  expect attempts_in([segment(1, 1, 1), throttle(1), segment(2, 1, 1), accept(2, "7")]) == [[0, 1]]
+  expect attempts_in([submit(1), reject(1), numbered(2, total: 1), accept(2, "7")]) == [[0, 1]]
+  expect attempts_in([submit(1), reject(1), numbered(2, total: 2), accept(2, "7")]) == [[0]]
+}
+
+test "a damaged submission isn't an attempt" {
+  expect attempts_in([wire.pdu(4, 1, "short"), reject(1)]) == []
+}
