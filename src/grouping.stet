@@ -25,7 +25,7 @@ spec fn may_share_text(a: Submission, b: Submission) -> Bool {
     and p.total > 1
 }
 
-spec fn is_one_text(submissions: [Submission], attempts: [Size]) -> Bool {
+pub spec fn is_one_text(submissions: [Submission], attempts: [Size]) -> Bool {
   every at in attempts {
     at < submissions.size and every other in attempts {
       other < submissions.size
@@ -80,7 +80,7 @@ pub fn group(submissions: [Submission]) -> List<Group> {
   groups
 }
 
-fn group_with_throttled(submissions: [Submission]) -> List<Group> {
+pub fn group_with_throttled(submissions: [Submission]) -> List<Group> {
   claim every each in result { is_one_text(submissions, each.attempts) }
   claim every each in result {
     every at in each.attempts { submissions[at].content is not none }

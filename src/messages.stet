@@ -168,7 +168,7 @@ spec fn has_arrived(
   }
 }
 
-fn judge(submissions: [Submission], settled: [Outcome], group: Group) -> Message {
+pub fn judge(submissions: [Submission], settled: [Outcome], group: Group) -> Message {
   claim result.group == group
   claim every at in group.attempts {
     at < submissions.size and submissions[at].segment_count() <= result.segment_count
@@ -199,7 +199,7 @@ fn judge(submissions: [Submission], settled: [Outcome], group: Group) -> Message
   Message { group, segment_count, status }
 }
 
-fn segment_status(
+pub fn segment_status(
   submissions: [Submission],
   settled: [Outcome],
   group: Group,

@@ -107,3 +107,6 @@ pub fn data_receipt(
 ) -> List<u8> {
   pdu(0x0103, sequence, data_message(source, "BANK", 4, parameter(0x0424, receipt_text(id, state))))
 }
+
+// A receipt with just this text, and no address.
+pub fn worded_receipt(text: Str) -> List<u8> { deliver(1, text, esm_class: 4, source: "") }
