@@ -13,6 +13,15 @@ pub type Customers {
 
 pub type Mistake = bad_name(Text) | shared_sender(sender: Text, first: Text, second: Text)
 
+pub fn Mistake.message(self) -> Text {
+  match self {
+    :bad_name(name) =>
+      "\"{name}\" can't be a customer's name, which has only lowercase letters, digits and hyphens"
+    :shared_sender(sender, first, second) =>
+      "the sender \"{sender}\" belongs to both {first} and {second}"
+  }
+}
+
 const name_bytes = ascii_set_where(c => c is 'a'..='z' | '0'..='9' | '-')
 
 // Reads a JSON object that has a list of senders under each customer's name.

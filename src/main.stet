@@ -1,18 +1,24 @@
-// The command: it reads the profiles and the sessions, and prints the report.
+// The command: it reads the profiles and the sessions, and prints the report, or else the
+// customers' totals or one's statement.
 import cli
 import io
 import json
 import system
 import ./contents { Contents }
+import ./customers { Customers, Mistake }
+import ./lines
 import ./output
 import ./profiles { Carrier }
+import ./statements
 import ./traffic { Traffic }
 
 // Says which texts arrived, from recorded SMPP sessions. For example:
 // receipt-matcher --profiles carriers.json --carrier mtn a.smpp b.smpp --carrier glo c.smpp
 data Options {
-  profiles: cli.File,  // a JSON file that says how each carrier writes its identifiers
-  json: Bool,          // print a JSON object on each line
+  profiles: cli.File,    // a JSON file that says how each carrier writes its identifiers
+  json: Bool,            // print a JSON object on each line
+  customers: cli.File?,  // print totals for the customers whose senders this JSON file lists
+  statement: Text?,      // print this customer's statement in place of the totals
   inputs: List<Input>,
 }
 
@@ -20,18 +26,55 @@ type Input =
   | carrier(Text)      // the carrier of the sessions that follow
   | session(cli.File)  // the PDUs of one connection, in both directions
 
-Options is cli.Cli { profiles as "-p --profiles FILE" }
+Options is cli.Cli {
+  profiles as "-p --profiles FILE", customers as "--customers FILE", statement as "--statement NAME"
+}
+
 Input is cli.Cli { carrier as "-c --carrier NAME", session as "SESSION" }
 
 // Why a run can't begin, in words for the user.
 data Refusal { message: Text }
 
+// The error's own text hides a Map's keys, which here are the carriers' or the customers' names.
+fn bad_json(file: cli.File, error: json.Error) -> Refusal {
+  place = if error.path.is_empty() { "" } else { "{error.path}: " }
+  Refusal { message: "{file.text()}: {place}{error.reason}" }
+}
+
 fn read_profiles(file: cli.File) -> List<Carrier> {
-  profiles.parse(io.read(file.path())) catch json.Error(e) {
-    // The error's own text hides a Map's keys, which here are the carriers' names.
-    place = if e.path.is_empty() { "" } else { "{e.path}: " }
-    fail Refusal { message: "{file.text()}: {place}{e.reason}" }
+  profiles.parse(io.read(file.path())) catch json.Error(e) { fail bad_json(file, e) }
+}
+
+fn read_customers(file: cli.File) -> Customers {
+  source = io.read(file.path())
+  customers.parse(source) catch e {
+    fail match e {
+      json.Error(error) => bad_json(file, error)
+      Mistake(mistake) => Refusal { message: "{file.text()}: {mistake.message()}" }
+    }
   }
+}
+
+// Returns none if the options ask for the report.
+fn customers_for(options: Options) -> Customers? {
+  file = options.customers else {
+    if options.statement is some(name) {
+      fail Refusal { message: "--statement {name} needs --customers" }
+    }
+
+    return none
+  }
+
+  if options.json {
+    fail Refusal { message: "--customers can't be used with --json" }
+  }
+
+  known = read_customers(file)
+  if options.statement is some(name) and not known.senders.has(name) {
+    fail Refusal { message: "there's no customer {name} in {file.text()}" }
+  }
+
+  known
 }
 
 fn read_sessions(inputs: [Input], carriers: [Carrier]) -> Traffic {
@@ -83,7 +126,7 @@ fn complain(exit_code: u8, message: Str) -> u8 {
 
 fn main() -> u8 {
   // A problem in the sessions, or a report that wasn't all printed, shows in the exit code.
-  claim if result == 0 { print_report returned _ }
+  claim if result == 0 { print_report returned _ or output.print_accounts returned _ }
   claim if result == 0 {
     every read_sessions(_, _) returned seen { seen.problems.size == 0 }
   }
@@ -94,7 +137,10 @@ fn main() -> u8 {
   }
 
   options = cli.read<Options>("receipt-matcher") catch e { return cli.report(e) }
-  seen = read_sessions(options.inputs, read_profiles(options.profiles)) catch e {
+  (billed, seen) = (
+    customers_for(options),
+    read_sessions(options.inputs, read_profiles(options.profiles)),
+  ) catch e {
     return match e {
       Refusal(refusal) => complain(2, refusal.message)
       io.Error(error) => complain(2, "{error}")
@@ -102,8 +148,15 @@ fn main() -> u8 {
   }
 
   problem_count = seen.problems.size
-  print_report(contents.of(seen), options.json) catch e {
-    return complain(3, "the report is incomplete: {e}")
+  if billed is some(known) {
+    accounts = statements.accounts(known, lines.of(seen))
+    output.print_accounts(accounts, options.statement) catch e {
+      return complain(3, "the output is incomplete: {e}")
+    }
+  } else {
+    print_report(contents.of(seen), options.json) catch e {
+      return complain(3, "the report is incomplete: {e}")
+    }
   }
 
   if problem_count == 0 { return 0 }

@@ -2,7 +2,7 @@
 import server/scenarios { CommandResult, run_command, start_command, write_file }
 import ./wire {
   accept, bind, deliver, message_state, nack, receipt, receipted_id, reject, segment, submit,
-  throttle,
+  throttle, worded_receipt,
 }
 
 const profiles_json = `
@@ -12,8 +12,11 @@ const profiles_json = `
   }
   `
 
+const customers_json = `{"shop": ["SHOP"], "acme": ["BANK", "ACME"], "idle-1": []}`
+
 fn with_tool(scene: fn()) {
   scenarios.run(main, autostart: false, files: [("p.json", profiles_json)], () => {
+    write_file("c.json", customers_json)
     write_file("sent", concat([bind(), submit(2), accept(2, "10")]))
     write_file("received", bind() + receipt("16"))
     scene()
@@ -395,5 +398,196 @@ test "a reader that goes away ends the tool with 141" with scenarios {
     process = start_command("-p p.json -c mtn sent")
     process.close_output()
     expect process.wait_for_exit(1m) == 141
+  })
+}
+
+// The rest is about statements.
+const heading = "sender,recipient,carrier,status,segments,accepted,attempts,done,reason\n"
+
+fn phone(number: Int) -> Text { "234803000000{number}" }
+
+fn submit_to(sequence: u32, number: Int, sender: Str = "BANK", text: Str = "Hi") -> List<u8> {
+  submit(sequence, text, phone(number), sender)
+}
+
+fn reject_with(sequence: u32, status: u32) -> List<u8> {
+  wire.pdu(0x8000_0004, sequence, status: status)
+}
+
+fn expect_statement(a: [u8], b: [u8], expected: Str) {
+  with_tool(() => {
+    expect run_on(a, b, "--customers c.json --statement acme")
+      == CommandResult { stdout: "{heading}{expected}\n" }
+  })
+}
+
+fn mixed_sends() -> List<u8> {
+  concat([
+    submit_to(1, 1) + accept(1, "1A"),
+    submit_to(2, 2, "SHOP", "Sale") + accept(2, "1B"),
+    submit_to(3, 3, "ACME") + accept(3, "1C"),
+    submit_to(4, 4) + reject(4),
+    submit_to(5, 5, "bank") + accept(5, "1D"),
+    submit_to(6, 6, "PROMO", "Win") + throttle(6),
+    submit_to(7, 7) + accept(7, "1E"),
+  ])
+}
+
+fn mixed_receipts() -> List<u8> {
+  concat([
+    worded_receipt("id:26 submit date:2701071159 done date:2701071205 stat:DELIVRD err:000"),
+    worded_receipt("id:27 done date:2701071206 stat:DELIVRD err:000"),
+    worded_receipt("id:28 done date:2701071207 stat:UNDELIV err:001"),
+  ])
+}
+
+const acme_lines = """
+  BANK,2348030000001,mtn,delivered,1,1,1,2027-01-07 12:05,
+  ACME,2348030000003,mtn,failed,1,1,1,,UNDELIV 001
+  BANK,2348030000004,mtn,failed,1,0,1,,rejected 0x0b
+  BANK,2348030000007,mtn,pending,1,1,1,,
+  """
+
+const mixed_totals = """
+  customer,texts,delivered,pending,incomplete,unresolved,failed,unsent,accepted
+  acme,4,1,1,0,0,2,0,3
+  idle-1,0,0,0,0,0,0,0,0
+  shop,1,1,0,0,0,0,0,1
+  (PROMO),1,0,0,0,0,0,1,0
+  (bank),1,0,1,0,0,0,0,1
+  """
+
+test "a statement has just its customer's texts" with scenarios {
+  expect_statement(mixed_sends(), mixed_receipts(), acme_lines)
+}
+
+test "the totals have every customer, and each sender without one" with scenarios {
+  with_tool(() => {
+    expect run_on(mixed_sends(), mixed_receipts(), "--customers c.json")
+      == CommandResult { stdout: "{mixed_totals}\n" }
+  })
+}
+
+test "a refused send joins the next accepted one, and those that find none join up" with scenarios {
+  session = concat([
+    submit_to(1, 1) + throttle(1) + submit_to(2, 2) + accept(2, "1A"),
+    submit_to(3, 1) + reject_with(3, 0x14) + submit_to(4, 1) + accept(4, "1B"),
+    submit_to(5, 2) + accept(5, "1C") + submit_to(6, 2) + reject_with(6, 0x14),
+    submit_to(7, 2) + reject_with(7, 0x45) + submit_to(8, 2) + throttle(8),
+    submit_to(9, 3) + reject_with(9, 0x14) + submit_to(10, 3, text: "Bye") + accept(10, "1D"),
+    worded_receipt("id:27 done date:2701071205 stat:DELIVRD"),
+    worded_receipt("id:26 done date:2701071206 stat:DELIVRD"),
+  ])
+  expected = """
+    BANK,2348030000001,mtn,delivered,1,1,3,2027-01-07 12:05,
+    BANK,2348030000002,mtn,delivered,1,1,1,2027-01-07 12:06,
+    BANK,2348030000002,mtn,pending,1,1,1,,
+    BANK,2348030000002,mtn,failed,1,0,3,,rejected 0x45
+    BANK,2348030000003,mtn,failed,1,0,1,,rejected 0x14
+    BANK,2348030000003,mtn,pending,1,1,1,,
+    """
+  expect_statement(session, [], expected)
+}
+
+test "a send joins its retry in another file, and may have arrived if unanswered" with scenarios {
+  first = concat([submit_to(1, 1), submit_to(2, 2), submit_to(3, 3), submit_to(4, 4)])
+  second = concat([
+    submit_to(1, 3) + accept(1, "1C"),
+    submit_to(2, 2) + accept(2, "1B"),
+    submit_to(3, 1) + accept(3, "1A"),
+    worded_receipt("id:26 done date:270107120559 stat:DELIVRD"),
+    worded_receipt("id:27 done date:2701071206 stat:UNDELIV err:001"),
+    worded_receipt("id:28 done date:2701081206 stat:EXPIRED"),
+  ])
+  expected = """
+    BANK,2348030000001,mtn,delivered,1,1,2,2027-01-07 12:05,
+    BANK,2348030000002,mtn,unresolved,1,1,2,,
+    BANK,2348030000003,mtn,failed,1,1,2,,EXPIRED
+    BANK,2348030000004,mtn,unresolved,1,0,1,,
+    """
+  expect_statement(first + reject_with(3, 0x14), second, expected)
+}
+
+// Each phone's text has its own reference.
+fn part_to(sequence: u32, text: u8, number: u8, total: u8) -> List<u8> {
+  segment(sequence, number, total, "part {number}", reference: text, to: phone(text))
+}
+
+test "a multipart text is one line, with all of its attempts" with scenarios {
+  sent = concat([
+    part_to(1, 1, 1, 2) + accept(1, "1A") + part_to(2, 1, 2, 2) + throttle(2),
+    part_to(3, 1, 2, 2) + accept(3, "1B") + part_to(4, 1, 2, 2) + accept(4, "1C"),
+    part_to(5, 2, 1, 2) + throttle(5) + part_to(6, 2, 2, 2) + throttle(6),
+    part_to(7, 3, 1, 3) + accept(7, "1D") + part_to(8, 3, 2, 3) + accept(8, "1E"),
+    part_to(9, 3, 3, 3) + reject_with(9, 0x45),
+    part_to(10, 4, 1, 2) + accept(10, "1F") + part_to(11, 4, 2, 2) + throttle(11),
+    part_to(12, 5, 1, 2) + accept(12, "20") + part_to(14, 5, 2, 2) + accept(14, "21"),
+  ])
+  received = concat([
+    worded_receipt("id:26 done date:2612312359 stat:DELIVRD"),
+    worded_receipt("id:27 done date:2701010009 stat:DELIVRD"),
+    worded_receipt("id:28 done date:2701010002 stat:DELIVRD"),
+    worded_receipt("id:28 done date:2701010000 stat:ENROUTE"),
+    worded_receipt("id:29 done date:2701071200 stat:DELIVRD"),
+    worded_receipt("id:30 done date:2701071200 stat:UNDELIV err:034"),
+    worded_receipt("id:31 done date:2701071200 stat:DELIVRD"),
+    worded_receipt("id:32 done date:2702281200 stat:DELIVRD"),
+    worded_receipt("id:33 done date:2702291200 stat:DELIVRD"),
+  ])
+  expected = """
+    BANK,2348030000001,mtn,delivered,2,2,4,2027-01-01 00:02,
+    BANK,2348030000002,mtn,unsent,2,0,2,,
+    BANK,2348030000003,mtn,failed,3,2,3,,UNDELIV 034
+    BANK,2348030000004,mtn,incomplete,2,1,2,,
+    BANK,2348030000005,mtn,delivered,2,2,2,,
+    """
+  expect_statement(sent, received, expected)
+}
+
+test "another customer's text can dispute a receipt, and problems exit with 1" with scenarios {
+  session = concat([
+    submit_to(1, 1, `A,"B"`) + accept(1, "1A") + submit_to(2, 2, "SHOP", "Sale") + accept(2, "1A"),
+    worded_receipt("id:26 done date:2701071205 stat:DELIVRD"),
+    [0, 0, 0],
+  ])
+  with_tool(() => {
+    write_file("c.json", `{"acme": ["A,\"B\""], "shop": ["SHOP"]}`)
+    expect run_on(session, options: "--customers c.json --statement acme") == CommandResult {
+      exit_code: 1,
+      stdout: "{heading}\"A,\"\"B\"\"\",2348030000001,mtn,unresolved,1,1,1,,\n",
+      stderr: "receipt-matcher: the sessions have 1 problem, listed in the report\n",
+    }
+  })
+}
+
+test "a bad customers file exits with 2, and the message has the name or sender" with scenarios {
+  (source, message) = each(
+    (
+      `{"acme": ["BANK"], "shop": ["SHOP", "BANK"]}`,
+      `the sender "BANK" belongs to both acme and shop`,
+    ),
+    (
+      `{"../acme": ["BANK"]}`,
+      `"../acme" can't be a customer's name, which has only lowercase letters, digits and hyphens`,
+    ),
+    (`{"acme": "BANK"}`, `acme: must be a list`),
+    (`{"acme": ["A"], "acme": ["B"]}`, `acme: appears twice`),
+  )
+  with_tool(() => {
+    write_file("c.json", source)
+    expect run_on(mixed_sends(), options: "--customers c.json") == refused("c.json: {message}")
+  })
+}
+
+test "options that don't fit the customers exit with 2" with scenarios {
+  (options, message) = each(
+    ("--statement acme", "--statement acme needs --customers"),
+    ("--customers c.json --json", "--customers can't be used with --json"),
+    ("--customers c.json --statement Acme", "there's no customer Acme in c.json"),
+    ("--customers c.json --statement PROMO", "there's no customer PROMO in c.json"),
+    ("--customers x", `"x": no such file or folder`),
+  )
+  with_tool(() => {
+    expect run_on(mixed_sends(), options: options) == refused(message)
   })
 }

@@ -1,9 +1,10 @@
-// Prints the report.
+// Prints the report, the totals or a statement.
 import io
 import json
 import ./contents { Contents, Row }
 import ./listing
 import ./report
+import ./statements { Accounts }
 
 fn json_line(contents: Contents, row: Row) -> Text {
   "{json.encode(report.entry(contents, row))}\n"
@@ -37,4 +38,19 @@ fn print_rows(contents: Contents) {
   }
 
   io.with_stdout(add => for at in 0..contents.rows.size { add(listing.of_row(contents, at)) })
+}
+
+// Prints the totals if no customer is named.
+pub fn print_accounts(accounts: Accounts, customer: Text?) {
+  claim if succeeds {
+    io.printed()
+      == if customer is some(name) {
+        accounts.statement(name).bytes
+      } else {
+        accounts.totals().bytes
+      }
+  }
+
+  text = if customer is some(name) { accounts.statement(name) } else { accounts.totals() }
+  io.with_stdout(add => add(text))
 }
