@@ -19,6 +19,7 @@ data Options {
   json: Bool,            // print a JSON object on each line
   customers: cli.File?,  // print totals for the customers whose senders this JSON file lists
   statement: Text?,      // print this customer's statement in place of the totals
+  save: cli.File?,       // also write each customer's statement to DIR/NAME.csv
   inputs: List<Input>,
 }
 
@@ -27,7 +28,10 @@ type Input =
   | session(cli.File)  // the PDUs of one connection, in both directions
 
 Options is cli.Cli {
-  profiles as "-p --profiles FILE", customers as "--customers FILE", statement as "--statement NAME"
+  profiles as "-p --profiles FILE",
+  customers as "--customers FILE",
+  statement as "--statement NAME",
+  save as "--save DIR"
 }
 
 Input is cli.Cli { carrier as "-c --carrier NAME", session as "SESSION" }
@@ -62,6 +66,7 @@ fn customers_for(options: Options) -> Customers? {
       fail Refusal { message: "--statement {name} needs --customers" }
     }
 
+    if options.save is not none { fail Refusal { message: "--save needs --customers" } }
     return none
   }
 
@@ -150,6 +155,14 @@ fn main() -> u8 {
   problem_count = seen.problems.size
   if billed is some(known) {
     accounts = statements.accounts(known, lines.of(seen))
+
+    // This comes first, so that a reader that goes away, as `| head` does, can't cut it short.
+    if options.save is some(folder) {
+      output.save_statements(accounts, folder.path()) catch e {
+        return complain(3, "the statements weren't all saved: {e}")
+      }
+    }
+
     output.print_accounts(accounts, options.statement) catch e {
       return complain(3, "the output is incomplete: {e}")
     }

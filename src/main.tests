@@ -1,5 +1,5 @@
 // These tests run the real main on a simulated machine.
-import server/scenarios { CommandResult, run_command, start_command, write_file }
+import server/scenarios { CommandResult, read_file, run_command, start_command, write_file }
 import ./wire {
   accept, bind, deliver, message_state, nack, receipt, receipted_id, reject, segment, submit,
   throttle, worded_receipt,
@@ -575,7 +575,9 @@ test "a bad customers file exits with 2, and the message has the name or sender"
   )
   with_tool(() => {
     write_file("c.json", source)
-    expect run_on(mixed_sends(), options: "--customers c.json") == refused("c.json: {message}")
+    expect run_on(mixed_sends(), options: "--customers c.json {each("", "--save out")}")
+      == refused("c.json: {message}")
+    expect read_file("out/acme.csv") is none and read_file("acme.csv") is none
   })
 }
 
@@ -585,9 +587,64 @@ test "options that don't fit the customers exit with 2" with scenarios {
     ("--customers c.json --json", "--customers can't be used with --json"),
     ("--customers c.json --statement Acme", "there's no customer Acme in c.json"),
     ("--customers c.json --statement PROMO", "there's no customer PROMO in c.json"),
+    ("--save out", "--save needs --customers"),
+    ("--customers c.json --save out --json", "--customers can't be used with --json"),
+    ("--customers c.json --save out --statement x", "there's no customer x in c.json"),
+    ("--customers c.json --save out -c mtn x", `"x": no such file or folder`),
     ("--customers x", `"x": no such file or folder`),
   )
   with_tool(() => {
     expect run_on(mixed_sends(), options: options) == refused(message)
+    expect read_file("out/acme.csv") is none
+  })
+}
+
+test "--save writes each customer's statement just as it's printed" with scenarios {
+  with_tool(() => {
+    expect run_on(mixed_sends(), mixed_receipts(), "--customers c.json --save out")
+      == CommandResult { stdout: "{mixed_totals}\n" }
+    expect read_file("out/acme.csv") == "{heading}{acme_lines}\n"
+    expect read_file("out/idle-1.csv") == heading
+
+    printed = run_command("--customers c.json --statement shop -p p.json -c mtn a b").stdout
+    expect printed == "{heading}SHOP,2348030000002,mtn,delivered,1,1,1,2027-01-07 12:06,\n"
+    expect read_file("out/shop.csv") == printed
+  })
+}
+
+test "--save replaces every statement, even beside --statement or a problem" with scenarios {
+  with_tool(() => {
+    write_file("out/acme.csv", "old")
+    write_file("out/former.csv", "old")
+    options = "--customers c.json --save out --statement idle-1"
+    run = run_on(mixed_sends(), mixed_receipts() + [0], options)
+    expect run.exit_code == 1 and run.stdout == heading
+    expect read_file("out/acme.csv") == "{heading}{acme_lines}\n"
+    expect read_file("out/former.csv") == "old"
+  })
+}
+
+test "a statement that can't be saved exits with 3" with scenarios {
+  with_tool(() => {
+    if each(true, false) { write_file("out", "") } else { write_file("out/shop.csv/inside", "") }
+    run = run_on(mixed_sends(), options: "--customers c.json --save out")
+    expect run.exit_code == 3 and run.stdout == ""
+    expect run.stderr.starts_with(`receipt-matcher: the statements weren't all saved: "out`)
+  })
+}
+
+test "a statement is replaced whole or not at all, whatever fails" with scenarios {
+  with_tool(() => {
+    write_file("c.json", `{"acme": ["BANK"]}`)
+    write_file("out/acme.csv", "old")
+    scenarios.check_all_or_nothing("--customers c.json --save out -p p.json -c mtn sent received")
+  })
+}
+
+test "two runs that save at once leave one's statement whole" with scenarios {
+  with_tool(() => {
+    write_file("c.json", `{"acme": ["BANK"]}`)
+    command = "--customers c.json --save out -p p.json -c mtn sent"
+    scenarios.check_concurrent(command, "{command} received")
   })
 }

@@ -1,4 +1,4 @@
-// Prints the report, the totals or a statement.
+// Prints the report, the totals or a statement, and saves the statements.
 import io
 import json
 import ./contents { Contents, Row }
@@ -53,4 +53,11 @@ pub fn print_accounts(accounts: Accounts, customer: Text?) {
 
   text = if customer is some(name) { accounts.statement(name) } else { accounts.totals() }
   io.with_stdout(add => add(text))
+}
+
+pub fn save_statements(accounts: Accounts, folder: Path) {
+  io.make_folders(folder)
+  for name in accounts.customers.names() {
+    io.save("{folder}/{name}.csv", accounts.statement(name))
+  }
 }

@@ -37,3 +37,21 @@ if [ -w /dev/full ]; then
   "$PROGRAM" -p carriers.json -c mtn sent.smpp > /dev/full 2> err || code=$?
   test "$code" = 3
 fi
+
+billing="-p carriers.json --customers customers.json -c mtn sent.smpp received.smpp"
+expect_exit 0 $billing --save statements/january --statement acme
+diff statement.csv out
+diff statement.csv statements/january/acme.csv
+test "$(ls -A statements/january | tr "\n" " ")" = "acme.csv idle.csv "
+
+expect_exit 2 $billing --save refused --statement nobody
+test ! -e refused
+
+expect_exit 3 $billing --save sent.smpp
+
+# A link mustn't put one customer's statement under another's name.
+mkdir linked
+echo old > linked/shared.csv
+ln -s shared.csv linked/acme.csv
+expect_exit 3 $billing --save linked
+test "$(cat linked/shared.csv)" = old
