@@ -4,6 +4,7 @@
 The optional argument is the number of texts.
 """
 import collections
+import csv
 import json
 import math
 import os
@@ -34,25 +35,47 @@ def accept(sequence, identifier):
 
 
 def receipt(identifier, state=b"DELIVRD", source=b"234"):
-    text = b"id:%020d sub:001 dlvrd:001 stat:%s err:000 text:" % (identifier, state)
+    text = b"id:%020d sub:001 dlvrd:001 done date:2701071205" % identifier
+    text += b" stat:%s err:000 text:" % state
     return pdu(5, 1, message(source, b"BANK", 4, text)) + pdu(0x80000005, 1, b"\0")
 
 
-def tally(sessions):
-    """Counts the report's entries by their status, reason or kind."""
+def run(sessions, *options):
+    """Returns the lines that the program prints."""
     with open("carriers.json", "w") as file:
         json.dump({"mtn": {"reply": "hex", "receipt": "decimal"}}, file)
     names = [f"{at}.smpp" for at in range(len(sessions))]
     for name, pdus in zip(names, sessions):
         with open(name, "wb") as file:
             file.writelines(pdus)
-    command = [os.environ["PROGRAM"], "--json", "-p", "carriers.json", "-c", "mtn", *names]
-    lines = subprocess.run(command, check=True, stdout=subprocess.PIPE).stdout.splitlines()
-    entries = map(json.loads, lines)
+    command = [os.environ["PROGRAM"], *options, "-p", "carriers.json", "-c", "mtn", *names]
+    return subprocess.run(command, check=True, stdout=subprocess.PIPE).stdout.splitlines()
+
+
+def report_tally(sessions):
+    """Counts the report's entries by their status, reason or kind."""
+    entries = map(json.loads, run(sessions, "--json"))
     return collections.Counter(e.get("status") or e.get("reason") or e["kind"] for e in entries)
 
 
-def check(name, sessions, expected, limit=math.inf):
+def statement_tally(sessions):
+    """Counts a saved statement's lines by status, and adds up its accepted segments and attempts."""
+    with open("customers.json", "w") as file:
+        json.dump({"acme": ["BANK"]}, file)
+    printed = run(sessions, "--customers", "customers.json", "--save", "statements")
+    [totals] = csv.DictReader(line.decode() for line in printed)
+    found = collections.Counter()
+    with open("statements/acme.csv") as file:
+        for line in csv.DictReader(file):
+            found.update({"texts": 1, line["status"]: 1})
+            found.update({column: int(line[column]) for column in ["accepted", "attempts"]})
+    if any(int(totals[column]) != found[column] for column in list(totals)[1:]):
+        sys.exit(f"the totals are {totals}, but the statement has {found}")
+    del found["texts"]
+    return found
+
+
+def check(name, sessions, expected, limit=math.inf, tally=report_tally):
     """Returns the processor time that the program took. That and `limit` are in seconds."""
     before = resource.getrusage(resource.RUSAGE_CHILDREN).ru_utime
     found = tally(sessions)
@@ -82,7 +105,12 @@ def campaign():
         source = b"+%d" % phone
         receipts += [receipt(identifier, source=source), receipt(identifier + 1, state, source)]
         expected[status] += 1
-    return check("campaign", [receipts[::-1], first, second], expected)
+    sessions = [receipts[::-1], first, second]
+    seconds = check("campaign", sessions, expected)
+
+    expected.update(accepted=2 * COUNT, attempts=2 * COUNT + expected.pop("throttled"))
+    check("the campaign's statement", sessions, expected, tally=statement_tally)
+    return seconds
 
 
 def collisions(limit):
@@ -120,5 +148,25 @@ def collisions(limit):
     check("other phones", [text, others], {"pending": 1, "other_phone": COUNT}, limit)
 
 
+def retries(limit):
+    """Nor may these statements, in which every send has the same phone and words."""
+    every = range(COUNT)
+    refused = [segment(n, 1, 1, 1, b"a") + pdu(0x80000004, n, status=0x0B) for n in every]
+    taken = [segment(n, 1, 1, 1, b"a") + accept(n, n) + receipt(n) for n in every]
+    expected = {"delivered": COUNT, "accepted": COUNT, "attempts": 2 * COUNT}
+    in_turn = [refusal + retry for refusal, retry in zip(refused, taken)]
+    check("each retried at once", [in_turn], expected, limit, statement_tally)
+    check("retried in another file", [refused, taken], expected, limit, statement_tally)
+
+    expected["failed"] = 1
+    check("never retried", [taken + refused], expected, limit, statement_tally)
+
+    repeats = [segment(n, 1, 255 - n % 255, 255, b"a") + accept(n, n) + receipt(n) for n in every]
+    expected = {"delivered": 1, "accepted": 255, "attempts": COUNT}
+    check("one long text", [repeats], expected, limit, statement_tally)
+
+
 # The limit follows the campaign's time, so that it suits any machine.
-collisions(limit=1 + 10 * campaign())
+LIMIT = 1 + 10 * campaign()
+collisions(LIMIT)
+retries(LIMIT)
