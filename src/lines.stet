@@ -23,16 +23,94 @@ pub data Line {
   reason: Text?,
 }
 
+spec fn is_one_text(submissions: [Submission], group: Group) -> Bool {
+  retries.is_one_text(submissions, group.attempts)
+    or (group.attempts.size > 0
+      and grouping.is_one_text(submissions, group.attempts)
+      and every at in group.attempts { submissions[at].segment_count() > 1 })
+}
+
+spec fn is_accepted(submissions: [Submission], group: Group, number: Int) -> Bool {
+  any at in group.attempts {
+    submissions.get(at) is some(send) and send.segment() == number and send.answer is :accepted(_)
+  }
+}
+
+spec fn is_true_of(seen: Traffic, line: Line) -> Bool {
+  sends = seen.submissions
+  is_one_text(sends, line.group)
+    and (every at in line.group.attempts {
+      sends[at].content?.sender == line.sender
+        and sends[at].content?.recipient == line.recipient
+        and sends[at].segment_count() == line.segment_count
+    })
+    and (line.fate is :unsent)
+      == (every at in line.group.attempts { sends[at].answer is :throttled })
+    and line.accepted == range_list(1, line.segment_count + 1)
+      .count(number => is_accepted(sends, line.group, number))
+}
+
 // Returns the lines in the order of their first attempts.
 pub fn of(seen: Traffic) -> List<Line> {
+  claim every each in result { is_true_of(seen, each) }
+
+  // Every attempt counts in exactly one line.
+  claim every at: Size {
+    result.sum(each => each.group.attempts.count(member => member == at))
+      == Int(at < seen.submissions.size and seen.submissions[at].content is not none)
+  }
+
+  // No customer is told that a text arrived unless each of its segments has a successful receipt.
+  claim every each in result {
+    if each.fate == :sent(:delivered) {
+      messages.is_confirmed(seen.submissions, seen.receipts, each.group)
+    }
+  }
+
+  // Nobody is billed for more segments than the text has, or for a text that wasn't sent.
+  claim every each in result {
+    each.accepted <= each.segment_count and if each.fate is :unsent { each.accepted == 0 }
+  }
+
   ledger = outcomes.settle(seen.submissions, seen.receipts)
-  texts(seen.submissions).map(group => line(seen, ledger, group))
+  groups = texts(seen.submissions)
+  var found = List<Line>()
+  for done, group in groups {
+    invariant found.size == done
+    invariant every at, each in found { each.group == groups[at] }
+
+    found.push(line(seen, ledger, group))
+  }
+
+  found
 }
 
 fn texts(submissions: [Submission]) -> List<Group> {
+  claim every group in result { is_one_text(submissions, group) }
+  claim every at: Size {
+    grouping.times_grouped(result, at)
+      == Int(at < submissions.size and submissions[at].content is not none)
+  }
+
   var groups = retries.one_part_texts(submissions)
-  for group in grouping.group_with_throttled(submissions) {
-    if submissions[group.attempts[0]].segment_count() > 1 { groups.push(group) }
+
+  // This has a group for each one-part send too, which those above replace.
+  others = grouping.group_with_throttled(submissions)
+  for done, group in others {
+    invariant every each in groups { is_one_text(submissions, each) }
+    invariant every at: Size {
+      grouping.times_grouped(groups, at)
+        == if submissions.get(at)?.segment_count() == 1 {
+          Int(submissions[at].content is not none)
+        } else {
+          grouping.times_grouped(others[..done], at)
+        }
+    }
+
+    if submissions[group.attempts[0]].segment_count() == 1 { continue }
+
+    prove is_one_text(submissions, group)
+    groups.push(group)
   }
 
   groups.sort_by_int(group => group.attempts[0])
@@ -40,6 +118,21 @@ fn texts(submissions: [Submission]) -> List<Group> {
 }
 
 fn line(seen: Traffic, ledger: Ledger, group: Group) -> Line {
+  proved require is_one_text(seen.submissions, group)
+  proved require outcomes.is_settled(ledger, seen.submissions, seen.receipts)
+  claim result.group == group and is_true_of(seen, result)
+  claim if result.fate is :sent(status) {
+    status
+      == messages.status_of_text(seen.submissions, ledger.outcomes, group, result.segment_count)
+  }
+
+  claim if result.fate == :sent(:delivered) {
+    messages.is_confirmed(seen.submissions, seen.receipts, group)
+  }
+
+  claim result.accepted <= result.segment_count
+    and if result.fate is :unsent { result.accepted == 0 }
+
   first = seen.submissions[group.attempts[0]]
   content = first.content else panic("a group's submissions have content")
   text = messages.judge(seen.submissions, ledger.outcomes, group)
@@ -59,13 +152,16 @@ fn line(seen: Traffic, ledger: Ledger, group: Group) -> Line {
 }
 
 fn accepted_segments(submissions: [Submission], text: Message) -> Size {
+  claim result == range_list(1, text.segment_count + 1)
+    .count(number => is_accepted(submissions, text.group, number))
+
   var count = 0
   for number in 1..Int(text.segment_count) + 1 {
-    is_accepted = text.group.attempts.any(at => {
+    was_taken = text.group.attempts.any(at => {
       submissions[at].segment() == number and submissions[at].answer is :accepted(_)
     })
 
-    if is_accepted { count += 1 }
+    if was_taken { count += 1 }
   }
 
   count

@@ -130,8 +130,17 @@ fn complain(exit_code: u8, message: Str) -> u8 {
 }
 
 fn main() -> u8 {
-  // A problem in the sessions, or a report that wasn't all printed, shows in the exit code.
-  claim if result == 0 { print_report returned _ or output.print_accounts returned _ }
+  // A problem in the sessions, or output that wasn't all printed and saved, shows in the exit code.
+  claim if result == 0 {
+    any customers_for(options) returned _ {
+      (if options.customers is none {
+        print_report returned _
+      } else {
+        output.print_accounts returned _
+      }) and if options.save is not none { output.save_statements returned _ }
+    }
+  }
+
   claim if result == 0 {
     every read_sessions(_, _) returned seen { seen.problems.size == 0 }
   }
@@ -140,6 +149,15 @@ fn main() -> u8 {
   claim before print_report(listed, _) {
     last read_sessions(_, _) returned seen and identical(listed.seen, seen)
   }
+
+  // A run that's refused prints and saves nothing.
+  claim if result == 2 {
+    print_report never called
+      and output.print_accounts never called
+      and output.save_statements never called
+  }
+
+  claim never uses files except [files.read, output.save_statements]
 
   options = cli.read<Options>("receipt-matcher") catch e { return cli.report(e) }
   (billed, seen) = (

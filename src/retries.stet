@@ -41,11 +41,31 @@ pub fn one_part_texts(submissions: [Submission]) -> List<Group> {
 
   var alike = Map<Content, List<Size>>()
   for at, submission in submissions {
+    invariant every words, sends in alike {
+      every send in sends { send < at and words_of(submissions[send]) == words }
+    }
+
+    invariant every one: Size {
+      alike.values().sum(sends => sends.count(send => send == one))
+        == Int(one < at and is_one_part(submissions[one]))
+    }
+
     if words_of(submission) is some(words) { alike.get_or_insert(words, []).push(at) }
   }
 
   var groups = List<Group>()
-  for sends in alike.values() { groups.append(join(submissions, sends)) }
+  batches = alike.values()
+  for done, sends in batches {
+    invariant every each in groups { is_one_text(submissions, each.attempts) }
+    invariant every one: Size {
+      grouping.times_grouped(groups, one)
+          + batches[done..].sum(rest => rest.count(send => send == one))
+        == Int(one < submissions.size and is_one_part(submissions[one]))
+    }
+
+    groups.append(join(submissions, sends))
+  }
+
   groups
 }
 
@@ -57,9 +77,31 @@ fn words_of(submission: Submission) -> Content? {
 
 // Splits sends that are alike into texts.
 fn join(submissions: [Submission], sends: [Size]) -> List<Group> {
+  proved require every at in sends {
+    at < submissions.size and every other in sends {
+      other < submissions.size and are_alike(submissions[at], submissions[other])
+    }
+  }
+
+  claim every each in result { is_one_text(submissions, each.attempts) }
+  claim every at: Size {
+    grouping.times_grouped(result, at) == sends.count(send => send == at)
+  }
+
   accepted = sends.filter(at => submissions[at].answer is :accepted(_))
   var texts = Map<Size?, List<Size>>()
-  for at in sends {
+  for done, at in sends {
+    invariant every joined, attempts in texts {
+      attempts.size > 0 and every attempt in attempts {
+        sends.has(attempt) and if submissions[attempt].answer is :accepted(_) { joined == attempt }
+      }
+    }
+
+    invariant every one: Size {
+      texts.values().sum(attempts => attempts.count(attempt => attempt == one))
+        == sends[..done].count(send => send == one)
+    }
+
     texts.get_or_insert(joins(submissions, accepted, at), []).push(at)
   }
 

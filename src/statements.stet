@@ -5,9 +5,24 @@ import time
 import ./customers { Customers, Owner }
 import ./lines { Fate, Line }
 
+const statement_heading = "sender,recipient,carrier,status,segments,accepted,attempts,done,reason\n"
+
+const totals_heading =
+  "customer,texts,delivered,pending,incomplete,unresolved,failed,unsent,accepted\n"
+
 pub type Accounts { pub readonly customers: Customers, by_owner: Map<Owner, List<Line>> }
+  claim every owner, own in @by_owner {
+    every line in own { @customers.owner_of(line.sender) == owner }
+  }
 
 pub fn accounts(take customers: Customers, take all: List<Line>) -> Accounts {
+  claim identical(result.customers, customers)
+
+  // Each line goes to its sender's owner, once and in order.
+  claim every owner: Owner {
+    result.lines_of(owner) == all.filter(line => customers.owner_of(line.sender) == owner)
+  }
+
   var by_owner = Map<Owner, List<Line>>()
   for line in take all {
     by_owner.get_or_insert(customers.owner_of(line.sender), []).push(line)
@@ -17,10 +32,23 @@ pub fn accounts(take customers: Customers, take all: List<Line>) -> Accounts {
 }
 
 // A statement and its row of the totals both get their lines from here.
-fn Accounts.lines_of(self, owner: Owner) -> [Line] { @by_owner.get(owner) else [] }
+fn Accounts.lines_of(self, owner: Owner) -> [Line] {
+  // A customer is shown only its own senders' texts, and nobody else is shown those.
+  claim every line in result {
+    every name, senders in @customers.senders {
+      senders.has(line.sender) == (owner == :customer(name))
+    }
+  }
+
+  @by_owner.get(owner) else []
+}
 
 pub fn Accounts.statement(self, name: Str) -> Text {
-  var text = "sender,recipient,carrier,status,segments,accepted,attempts,done,reason\n"
+  claim result.bytes
+    == statement_heading.bytes
+      + @lines_of(:customer(name)).flat_map(line => row(line_cells(line)).bytes)
+
+  var text: Text = statement_heading
   for line in @lines_of(:customer(name)) { text.add(row(line_cells(line))) }
   text
 }
@@ -45,7 +73,7 @@ fn to_the_minute(moment: Moment) -> Text {
 }
 
 pub fn Accounts.totals(self) -> Text {
-  var text = "customer,texts,delivered,pending,incomplete,unresolved,failed,unsent,accepted\n"
+  var text: Text = totals_heading
   for name in @customers.names() { text.add(row(total_cells(name, @lines_of(:customer(name))))) }
 
   unlisted =
