@@ -111,6 +111,8 @@
 **Customers**
 - A sender's bytes are read as Latin-1, and then compared exactly with those in the customers file.
 - A customer may have no senders, or list one twice. A customer that's named twice is refused.
+  If the file has several mistakes, the message gives the first.
+- A name that begins with a hyphen has to be joined to its option, as in `--statement=-a`.
 - `--save` writes before anything is printed, in the order of the names. It stops at the first file
   that it can't write, and then prints nothing. It won't write through a symbolic link in DIR, and
   leaves other files there alone, even a former customer's.
