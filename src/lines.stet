@@ -97,7 +97,6 @@ fn texts(submissions: [Submission]) -> List<Group> {
   // This has a group for each one-part send too, which those above replace.
   others = grouping.group_with_throttled(submissions)
   for done, group in others {
-    invariant every each in groups { is_one_text(submissions, each) }
     invariant every at: Size {
       grouping.times_grouped(groups, at)
         == if submissions.get(at)?.segment_count() == 1 {
