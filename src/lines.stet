@@ -50,9 +50,19 @@ spec fn is_true_of(seen: Traffic, line: Line) -> Bool {
       .count(number => is_accepted(sends, line.group, number))
 }
 
+spec fn has_its_status(submissions: [Submission], ledger: Ledger, line: Line) -> Bool {
+  if line.fate is :sent(status) {
+    status == messages.status_of_text(submissions, ledger.outcomes, line.group, line.segment_count)
+  }
+}
+
 // Returns the lines in the order of their first attempts.
 pub fn of(seen: Traffic) -> List<Line> {
   claim every each in result { is_true_of(seen, each) }
+  claim any settled: Ledger {
+    outcomes.is_settled(settled, seen.submissions, seen.receipts)
+      and every each in result { has_its_status(seen.submissions, settled, each) }
+  }
 
   // Every attempt counts in exactly one line.
   claim every at: Size {
@@ -120,11 +130,7 @@ fn line(seen: Traffic, ledger: Ledger, group: Group) -> Line {
   proved require is_one_text(seen.submissions, group)
   proved require outcomes.is_settled(ledger, seen.submissions, seen.receipts)
   claim result.group == group and is_true_of(seen, result)
-  claim if result.fate is :sent(status) {
-    status
-      == messages.status_of_text(seen.submissions, ledger.outcomes, group, result.segment_count)
-  }
-
+  claim has_its_status(seen.submissions, ledger, result)
   claim if result.fate == :sent(:delivered) {
     messages.is_confirmed(seen.submissions, seen.receipts, group)
   }

@@ -150,6 +150,11 @@ fn main() -> u8 {
     last read_sessions(_, _) returned seen and identical(listed.seen, seen)
   }
 
+  // The statements are on all that was read, too.
+  claim before statements.accounts(_, all) {
+    last read_sessions(_, _) returned seen and all == lines.of(seen)
+  }
+
   // A run that's refused prints and saves nothing.
   claim if result == 2 {
     print_report never called
