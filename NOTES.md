@@ -1,11 +1,9 @@
 # Notes
 
 ## Open questions
-- **Should a send be billed if its sequence number was used twice at once?** It isn't known which
-  reply is whose, so it isn't counted as accepted, even if both replies accept. Nor is it a refused
-  send, so a one-part one has a line of its own, which is `unresolved`.
-- **Should tangled texts be billed as one?** They're one message, so they're one line, and `accepted`
-  counts each segment number once. Two two-part texts that were tangled are billed as 2, and not 4.
+- **May one customer have a sender that another's star fits,** as with acme's `BANK*` and shop's
+  `BANKSY`? The ticket doesn't say. That sender has two customers, and choosing one could break rule
+  9, so the file is refused. For now, acme would need narrower entries, such as `BANK` and `BANK-*`.
 
 ## Rules that always hold
 1. A text is never reported as delivered unless every one of its segments has a successful receipt.
@@ -21,6 +19,9 @@
 9. A statement never shows another customer's text.
 10. Every attempt counts in exactly one line, and a customer's totals agree with its statement.
 11. A line is `delivered` only if each of its segments has a successful receipt.
+12. A text is shown and billed once, however many of its customer's entries fit it.
+13. A customers file in which no entry ends in a star gives the same answers as before stars had a
+    meaning.
 
 ## Other rules
 **Connections and replies**
@@ -100,6 +101,7 @@
   send in its file with the same carrier, sender, recipient and words, or else the first in another
   file. Those that find none make one line together. Two accepted ones are never joined. The status
   follows the rule for a segment that's sent more than once.
+- A one-part send that's `ambiguous` wasn't refused or accepted, so it has its own `unresolved` line.
 - Segment 1 of 1 is a one-part send. Words are compared as the bytes that were sent, with any header.
 - A segment arrived at the earliest valid `done date:` of the successful receipts of all its
   attempts. That's YYMMDDhhmm in 2000 to 2099, as the carrier wrote it, with no change of time zone.
@@ -109,7 +111,11 @@
 - A damaged submit_sm isn't an attempt, so it's in no line and isn't billed.
 
 **Customers**
-- A sender's bytes are read as Latin-1, and then compared exactly with those in the customers file.
+- A sender's bytes are read as Latin-1, and then compared with the entries in the customers file.
+- An entry that ends in `*` fits every sender that begins with what comes before that star. Any other
+  fits just itself. An entry that's only `*` is refused. No entry fits just a sender that ends in `*`.
+- A file is refused if any sender would fit two customers' entries, even if no text has that sender.
+  The message gives the narrower entry and both customers.
 - A customer may have no senders, or list one twice. A customer that's named twice is refused.
   If the file has several mistakes, the message gives the first.
 - A name that begins with a hyphen has to be joined to its option, as in `--statement=-a`.
