@@ -115,7 +115,7 @@
 - An entry that ends in `*` fits every sender that begins with what comes before that star. Any other
   fits just itself. An entry that's only `*` is refused. No entry fits just a sender that ends in `*`.
 - A file is refused if any sender would fit two customers' entries, even if no text has that sender.
-  The message gives the narrower entry and both customers.
+  The message names both customers, and gives one of those entries as such a sender.
 - A customer may have no senders, or list one twice. A customer that's named twice is refused.
   If the file has several mistakes, the message gives the first.
 - A name that begins with a hyphen has to be joined to its option, as in `--statement=-a`.

@@ -31,3 +31,50 @@ test "a file of another shape is refused" {
   )
   expect parse(source) fails json.Error { .. }
 }
+
+test "a star stands for the rest of a sender, or for nothing" {
+  found = parse(`{"acme": ["BANK*", "CAFÉ*"], "shop": ["BAND*", "BA"]}`)
+  expect found.owner_of(each("BANK", "BANK-OTP", "BANK*", "BANKÉ", "CAFÉ1")) == :customer("acme")
+  expect found.owner_of(each("BANDS", "BA")) == :customer("shop")
+  other = each("bank", "BAN", "MYBANK", "", "*", "BANÉ", "CAFÈ")
+  expect found.owner_of(other) == :nobody(other)
+}
+
+test "an entry can't be just a star" {
+  expect parse(`{"acme": ["BANK", "*"]}`) fails Mistake.lone_star("acme")
+  expect parse(`{"shop": ["SHOP"], "acme": ["*"]}`) fails Mistake.lone_star("acme")
+  expect parse(`{"acme": ["**"]}`).owner_of("*1") == :customer("acme")
+}
+
+test "two customers' entries can't fit one sender, whichever comes first" {
+  narrow = each("BANK", "BANKSY", "BANK-*", "BANK*1")
+  (acme, shop) = (`"acme": ["BANK*"]`, "\"shop\": [{json.quote(narrow)}]")
+  source = each("\{{acme}, {shop}}", "\{{shop}, {acme}}")
+  expect parse(source) fails Mistake.shared_sender(sender, "acme", "shop") and sender == narrow
+}
+
+test "two stars fit some of the senders that one does" {
+  expect parse(`{"acme": ["BANK*"], "shop": ["BANK**"]}`) fails Mistake.shared_sender(
+    "BANK*",
+    "shop",
+    "acme",
+  )
+  expect parse(`{"shop": ["BANK**"], "acme": ["BANK*"]}`) fails Mistake.shared_sender(
+    "BANK**",
+    "acme",
+    "shop",
+  )
+}
+
+test "a customer's own entries don't hide another's" {
+  expect parse(`{"acme": ["B*", "BANK"], "shop": ["BA*"]}`) fails Mistake.shared_sender(
+    "BANK",
+    "shop",
+    "acme",
+  )
+}
+
+test "the first of several mistakes is given" {
+  expect parse(`{"a": ["X"], "B": [], "c": ["X"]}`) fails Mistake.bad_name("B")
+  expect parse(`{"a": ["X"], "b": ["X"], "C": ["*"]}`) fails Mistake.shared_sender("X", "a", "b")
+}

@@ -414,8 +414,9 @@ fn reject_with(sequence: u32, status: u32) -> List<u8> {
   wire.pdu(0x8000_0004, sequence, status: status)
 }
 
-fn expect_statement(a: [u8], b: [u8], expected: Str) {
+fn expect_statement(a: [u8], b: [u8], expected: Str, customers_file: Str = customers_json) {
   with_tool(() => {
+    write_file("c.json", customers_file)
     expect run_on(a, b, "--customers c.json --statement acme")
       == CommandResult { stdout: "{heading}{expected}\n" }
   })
@@ -570,6 +571,12 @@ test "a bad customers file exits with 2, and the message has the name or sender"
       `{"../acme": ["BANK"]}`,
       `"../acme" can't be a customer's name, which has only lowercase letters, digits and hyphens`,
     ),
+    (`{"acme": ["*"]}`, `acme has an entry that's just "*", which would fit every sender`),
+    (
+      `{"acme": ["BANK*"], "shop": ["BANKSY"]}`,
+      `the sender "BANKSY" belongs to both acme and shop`,
+    ),
+    (`{"acme": ["ZED*"], "shop": ["ZED*"]}`, `the sender "ZED*" belongs to both acme and shop`),
     (`{"acme": "BANK"}`, `acme: must be a list`),
     (`{"acme": ["A"], "acme": ["B"]}`, `acme: appears twice`),
   )
@@ -647,4 +654,106 @@ test "two runs that save at once leave one's statement whole" with scenarios {
     command = "--customers c.json --save out -p p.json -c mtn sent"
     scenarios.check_concurrent(command, "{command} received")
   })
+}
+
+fn similar_sends() -> List<u8> {
+  concat([
+    submit_to(1, 1, "BANKNG") + accept(1, "1A"),
+    submit_to(2, 2, "BANK") + accept(2, "1B"),
+    submit_to(3, 3, "SHOP") + accept(3, "1C"),
+    submit_to(4, 4, "BANK-OTP") + accept(4, "1D"),
+    submit_to(5, 5, "bank") + accept(5, "1E"),
+    submit_to(6, 6, "MYBANK") + throttle(6),
+    submit_to(7, 7, "BAN") + accept(7, "1F"),
+    submit_to(8, 8, "SHOP2") + reject(8),
+  ])
+}
+
+fn run_on_similar(customers_file: Str, options: Str = "") -> CommandResult {
+  received = concat([
+    worded_receipt("id:27 done date:2701071205 stat:DELIVRD err:000"),
+    worded_receipt("id:28 done date:2701071205 stat:DELIVRD err:000"),
+    worded_receipt("id:29 done date:2701071205 stat:UNDELIV err:001"),
+  ])
+  write_file("c.json", customers_file)
+  run_on(similar_sends(), received, "--customers c.json {options}")
+}
+
+const starred_lines = """
+  BANKNG,2348030000001,mtn,pending,1,1,1,,
+  BANK,2348030000002,mtn,delivered,1,1,1,2027-01-07 12:05,
+  BANK-OTP,2348030000004,mtn,failed,1,1,1,,UNDELIV 001
+  """
+
+test "a statement has each text that a star fits, once, in order and as it was sent"
+    with scenarios {
+  source = each(`{"acme": ["BANK*"], "shop": ["SHOP"]}`, `{"acme": ["BANK-*", "BANK", "BANK*"]}`)
+  with_tool(() => {
+    expect run_on_similar(source, "--statement acme")
+      == CommandResult { stdout: "{heading}{starred_lines}\n" }
+  })
+}
+
+test "senders that a star fits are totaled and saved as their customer's" with scenarios {
+  expected = """
+    customer,texts,delivered,pending,incomplete,unresolved,failed,unsent,accepted
+    acme,3,1,1,0,0,1,0,3
+    idle,0,0,0,0,0,0,0,0
+    shop,1,1,0,0,0,0,0,1
+    (BAN),1,0,1,0,0,0,0,1
+    (MYBANK),1,0,0,0,0,0,1,0
+    (SHOP2),1,0,0,0,0,1,0,0
+    (bank),1,0,1,0,0,0,0,1
+    """
+  with_tool(() => {
+    expect run_on_similar(`{"shop": ["SHOP"], "acme": ["BANK*"], "idle": ["ZED*"]}`, "--save out")
+      == CommandResult { stdout: "{expected}\n" }
+    expect read_file("out/acme.csv") == "{heading}{starred_lines}\n"
+  })
+}
+
+test "a text is billed once, however many of its customer's entries fit it" with scenarios {
+  source = `{"acme": ["BANK*", "BANK", "BANK-*", "BANK*", "MYBANK"], "shop": ["SHOP*"]}`
+  expected = """
+    customer,texts,delivered,pending,incomplete,unresolved,failed,unsent,accepted
+    acme,4,1,1,0,0,1,1,3
+    shop,2,1,0,0,0,1,0,1
+    (BAN),1,0,1,0,0,0,0,1
+    (bank),1,0,1,0,0,0,0,1
+    """
+  with_tool(() => {
+    expect run_on_similar(source) == CommandResult { stdout: "{expected}\n" }
+  })
+}
+
+test "only an entry's last character is special" with scenarios {
+  session = concat([
+    submit_to(1, 1, "A*B") + accept(1, "1") + submit_to(2, 2, "AXB") + accept(2, "2"),
+    submit_to(3, 3, "A*BC") + accept(3, "3") + submit_to(4, 4, "C*") + accept(4, "4"),
+    submit_to(5, 5, "C*1") + accept(5, "5") + submit_to(6, 6, "CD") + accept(6, "6"),
+  ])
+  expected = """
+    A*B,2348030000001,mtn,pending,1,1,1,,
+    C*,2348030000004,mtn,pending,1,1,1,,
+    C*1,2348030000005,mtn,pending,1,1,1,,
+    """
+  expect_statement(session, [], expected, `{"acme": ["A*B", "C**"]}`)
+}
+
+test "senders that one star fits don't share retries or segments" with scenarios {
+  session = concat([
+    submit_to(1, 1, "BANK1") + throttle(1) + submit_to(2, 1, "BANK2") + accept(2, "1A"),
+    segment(3, 1, 2, "one", to: phone(2), sender: "BANK1") + accept(3, "1B"),
+    segment(4, 2, 2, "two", to: phone(2), sender: "BANK2") + accept(4, "1C"),
+    worded_receipt("id:26 done date:2701071205 stat:DELIVRD err:000"),
+    worded_receipt("id:27 done date:2701071205 stat:DELIVRD err:000"),
+    worded_receipt("id:28 done date:2701071205 stat:DELIVRD err:000"),
+  ])
+  expected = """
+    BANK1,2348030000001,mtn,unsent,1,0,1,,
+    BANK2,2348030000001,mtn,delivered,1,1,1,2027-01-07 12:05,
+    BANK1,2348030000002,mtn,incomplete,2,1,1,,
+    BANK2,2348030000002,mtn,incomplete,2,1,1,,
+    """
+  expect_statement(session, [], expected, `{"acme": ["BANK*"]}`)
 }

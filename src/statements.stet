@@ -2,7 +2,7 @@
 import csv
 import printf
 import time
-import ./customers { Customers, Owner }
+import ./customers { Customers, Owner, any_fits }
 import ./lines { Fate, Line }
 
 const statement_heading = "sender,recipient,carrier,status,segments,accepted,attempts,done,reason\n"
@@ -36,7 +36,7 @@ fn Accounts.lines_of(self, owner: Owner) -> [Line] {
   // A customer is shown only its own senders' texts, and nobody else is shown those.
   claim every line in result {
     every name, senders in @customers.senders {
-      senders.has(line.sender) == (owner == :customer(name))
+      any_fits(senders, line.sender) == (owner == :customer(name))
     }
   }
 
