@@ -78,3 +78,67 @@ test "the first of several mistakes is given" {
   expect parse(`{"a": ["X"], "B": [], "c": ["X"]}`) fails Mistake.bad_name("B")
   expect parse(`{"a": ["X"], "b": ["X"], "C": ["*"]}`) fails Mistake.shared_sender("X", "a", "b")
 }
+
+// These are few, so that entries often overlap. The accent takes two bytes.
+table Letter | text: Str {
+  plain      | "A"
+  accent     | "É"
+  star       | "*"
+}
+
+type Word = List<Letter> where it.size <= 4
+type Entries = List<Word> where it.size <= 3
+type Lists = List<Entries> where it.size <= 3
+
+fn spelled(word: [Letter]) -> Text { word.map(letter => letter.text).join("") }
+
+fn model_fits(entry: [Letter], sender: [Letter]) -> Bool {
+  if entry is [:star] { return true }
+  if entry.is_empty() or sender.is_empty() { return entry.size == sender.size }
+  entry[0] == sender[0] and model_fits(entry[1..], sender[1..])
+}
+
+fn words_up_to(size: Int) -> List<List<Letter>> {
+  var words: List<List<Letter>> = [[]]
+  if size == 0 { return words }
+  for rest in words_up_to(size - 1) {
+    for letter in Letter.all { words.push(rest + [letter]) }
+  }
+
+  words
+}
+
+// Each customer's name is its position.
+fn model_names(lists: Lists, sender: [Letter]) -> List<Text> {
+  var names = List<Text>()
+  for at, own in lists {
+    if own.any(entry => model_fits(entry, sender)) { names.push("{at}") }
+  }
+
+  names
+}
+
+test "refusals and owners agree with trying every entry on every short sender" (lists: Lists) {
+  var file = Map<Text, List<Text>>()
+  for at, own in lists { file["{at}"] = own.map(entry => spelled(entry)) }
+
+  source = json.encode(file)
+  senders = words_up_to(5)
+  has_lone_star = lists.any(own => own.any(entry => entry is [:star]))
+  if has_lone_star or senders.any(sender => model_names(lists, sender).size > 1) {
+    expect parse(source) fails Mistake.lone_star(_) | Mistake.shared_sender(_, _, _)
+    return
+  }
+
+  found = parse(source)
+  for sender in senders {
+    text = spelled(sender)
+    expected: Owner = if model_names(lists, sender) is [name] {
+      :customer(name)
+    } else {
+      :nobody(text)
+    }
+
+    expect found.owner_of(text) == expected
+  }
+}
