@@ -25,9 +25,9 @@ def message(source, destination, esm_class, text):
     return addresses + bytes([esm_class, 0, 0, 0, 0, 1, 0, 0, 0, len(text)]) + text
 
 
-def segment(sequence, phone, number, total, text):
+def segment(sequence, phone, number, total, text, sender=b"BANK"):
     header = bytes([5, 0, 3, 9, total, number])
-    return pdu(4, sequence, message(b"BANK", b"%d" % phone, 0x40, header + text))
+    return pdu(4, sequence, message(sender, b"%d" % phone, 0x40, header + text))
 
 
 def accept(sequence, identifier):
@@ -58,10 +58,10 @@ def report_tally(sessions):
     return collections.Counter(e.get("status") or e.get("reason") or e["kind"] for e in entries)
 
 
-def statement_tally(sessions):
+def statement_tally(sessions, entries=("BANK",)):
     """Counts a saved statement's lines by status, and adds up its accepted segments and attempts."""
     with open("customers.json", "w") as file:
-        json.dump({"acme": ["BANK"]}, file)
+        json.dump({"acme": entries}, file)
     printed = run(sessions, "--customers", "customers.json", "--save", "statements")
     [totals] = csv.DictReader(line.decode() for line in printed)
     found = collections.Counter()
@@ -166,7 +166,17 @@ def retries(limit):
     check("one long text", [repeats], expected, limit, statement_tally)
 
 
+def stars(limit):
+    """Nor may a statement in which each text has its own sender and its own starred entry."""
+    every = range(COUNT)
+    entries = [f"{n}-*" for n in every]
+    sent = [segment(n, 1, 1, 1, b"a", b"%d-OTP" % n) + accept(n, n) for n in every]
+    expected = {"pending": COUNT, "accepted": COUNT, "attempts": COUNT}
+    check("many stars", [sent], expected, limit, lambda files: statement_tally(files, entries))
+
+
 # The limit follows the campaign's time, so that it suits any machine.
 LIMIT = 1 + 10 * campaign()
 collisions(LIMIT)
 retries(LIMIT)
+stars(LIMIT)
