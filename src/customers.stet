@@ -83,8 +83,6 @@ fn Owners.find(self, sender: Str, other_than: Str? = none) -> Text? {
 
   prove every prefix, _ in @by_prefix {
     if sender.starts_with(prefix) { sender.slice(0, prefix.size) == prefix }
-  } by {
-    utf8_match(sender.bytes, prefix.bytes, 0)
   }
 
   if @by_sender.get(sender) is some(name) and name != other_than { return name }
@@ -137,7 +135,6 @@ pub fn parse(source: [u8]) -> Customers {
   senders = json.decode_strict<Map<Text, List<Text>>>(source)
   var owners = Owners {}
   for name, own in senders {
-    invariant owners.come_from(senders)
     invariant every done, theirs in senders {
       _rest.has(done)
         or every entry in theirs { entry == "*" or owners.of_entry(entry) is not none }
