@@ -757,3 +757,46 @@ test "senders that one star fits don't share retries or segments" with scenarios
     """
   expect_statement(session, [], expected, `{"acme": ["BANK*"]}`)
 }
+
+test "a copy of a session is a problem, and isn't billed again" with scenarios {
+  session = submit_to(1, 1) + accept(1, "1A") + worded_receipt("id:26 stat:DELIVRD")
+  sent_again = submit_to(1, 1) + accept(1, "1B") + worded_receipt("id:27 stat:DELIVRD")
+  expected = """
+    BANK,2348030000001,mtn,unresolved,1,1,1,,
+    BANK,2348030000001,mtn,delivered,1,1,1,,
+    """
+  with_tool(() => {
+    write_file("a", session)
+    write_file("copy", session)
+    write_file("b", sent_again)
+    expect run_command("-p p.json --customers c.json --statement acme -c mtn a copy b")
+      == CommandResult {
+        exit_code: 1,
+        stdout: "{heading}{expected}\n",
+        stderr: "receipt-matcher: the sessions have 1 problem, listed in the report\n",
+      }
+  })
+}
+
+test "the report says where each copy's first is, and credits a receipt to neither" with scenarios {
+  sent = submit_to(1, 1) + accept(1, "1A")
+  expected = """
+    Messages
+      unresolved  mtn  BANK -> 2348030000001
+        1/1 ambiguous  a@0 seq 1 id 1A
+
+    Unmatched receipts
+      mtn  b@90 id 26 stat DELIVRD  unresolved, since it fits both a@0 and a@90
+
+    Problems
+      a@90  this submit_sm looks like a copy of the one at a@0
+      a@180  0x00000099 isn't an SMPP 3.4 command
+      b@0  this submit_sm looks like a copy of the one at a@0
+
+    1 message: 0 delivered, 0 pending, 0 incomplete, 1 unresolved, 0 failed
+    """
+  with_tool(() => {
+    run = run_on(sent + sent + wire.pdu(0x99, 2), sent + worded_receipt("id:26 stat:DELIVRD"))
+    expect run.exit_code == 1 and run.stdout == "{expected}\n"
+  })
+}
