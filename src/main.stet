@@ -5,6 +5,7 @@ import io
 import json
 import system
 import ./contents { Contents }
+import ./copies
 import ./customers { Customers, Mistake }
 import ./lines
 import ./output
@@ -84,6 +85,11 @@ fn customers_for(options: Options) -> Customers? {
 
 fn read_sessions(inputs: [Input], carriers: [Carrier]) -> Traffic {
   claim if succeeds { result.is_sound() }
+
+  // No send is reported or billed twice, however often the files have it.
+  claim if succeeds {
+    every at in 0..result.submissions.size { not copies.is_copy(result.submissions, at) }
+  }
 
   if inputs.last() is not some(:session(_)) {
     fail Refusal { message: "expected --carrier NAME, and then that carrier's session files" }

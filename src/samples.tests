@@ -1,5 +1,6 @@
 // Builds traffic for tests, from sessions with one carrier whose identifiers are all decimal.
 import ./contents
+import ./lines
 import ./profiles
 import ./report { Entry }
 import ./traffic { Traffic }
@@ -17,3 +18,5 @@ pub fn entries_of(seen: Traffic) -> List<Entry> {
   listed = contents.of(seen)
   listed.rows.map(row => report.entry(listed, row))
 }
+
+pub fn bill_of(files: [List<u8>]) -> Int { lines.of(of_files(files)).sum(line => line.accepted) }

@@ -4,7 +4,7 @@ import ./contents
 import ./customers
 import ./grouping
 import ./lines
-import ./samples { of_files }
+import ./samples { bill_of, of_files }
 import ./statements
 import ./traffic { Traffic }
 import ./wire
@@ -52,7 +52,7 @@ fn Send.encode(self, id: u32) -> List<u8> {
   })
 }
 
-fn traffic_of(files: Files) -> Traffic {
+fn sessions_of(files: Files) -> List<List<u8>> {
   var encoded = List<List<u8>>(), id: u32 = 0
   for sends in files {
     encoded.push(sends.flat_map(send => {
@@ -61,8 +61,10 @@ fn traffic_of(files: Files) -> Traffic {
     }))
   }
 
-  of_files(encoded)
+  encoded
 }
+
+fn traffic_of(files: Files) -> Traffic { of_files(sessions_of(files)) }
 
 data Attempt { at: Int, file: Int, send: Send }
 
@@ -210,4 +212,12 @@ test "each multipart message of the report is a line, with the same status" (fil
   })
 
   expect stated.sorted_by(each => each.0[0]) == reported
+}
+
+test "giving a session twice never raises the bill" (files: Files, which: Size, place: Size) {
+  once = sessions_of(files)
+  if once.is_empty() { return }
+  var twice = copy once
+  twice.insert(place % (once.size + 1), once[which % once.size])
+  expect bill_of(twice) <= bill_of(once)
 }
