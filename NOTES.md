@@ -22,6 +22,7 @@
 12. A text is shown and billed once, however many of its customer's entries fit it.
 13. A customers file in which no entry ends in a star gives the same answers as before stars had a
     meaning.
+14. Giving a session twice never raises a bill.
 
 ## Other rules
 **Connections and replies**
@@ -92,6 +93,12 @@
   identifier counts toward "fits two submissions". So does the one in any data_sm_resp that could be
   the carrier's.
 - A session file that's named twice is refused.
+- An accepted submission is a copy if an earlier accepted one, in any file, has the same carrier,
+  sequence number, sender, recipient, segment, words and identifier. A copy is treated like a damaged
+  submit_sm, and its problem says where the first one is. A receipt fits both, and is credited to
+  neither. A segment's reference and total have to be the same too. Identifiers are compared as
+  they are for receipts, or as they were written if they aren't in the profile's notation.
+- Problems are listed by file, and then by position.
 
 **Lines of a statement**
 - "First", "next" and "last" go by the files' order on the command line, and then by position.
@@ -108,7 +115,7 @@
   Seconds may follow, and are dropped, but have to be 00 to 59. One after `text:` isn't read.
 - A failed line's reason comes from the last unthrottled attempt at its lowest failed segment. It's
   the state and any error of that attempt's first failing receipt, or else its refusal.
-- A damaged submit_sm isn't an attempt, so it's in no line and isn't billed.
+- A damaged submit_sm or a copy isn't an attempt, so it's in no line and isn't billed.
 
 **Customers**
 - A sender's bytes are read as Latin-1, and then compared with the entries in the customers file.

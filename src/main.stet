@@ -114,6 +114,7 @@ fn read_sessions(inputs: [Input], carriers: [Carrier]) -> Traffic {
     }
   }
 
+  seen.set_copies_aside()
   seen
 }
 

@@ -118,6 +118,7 @@ data Sent {
   is_seen: Bool,
   file: Int = 0,
   step: Int = 0,
+  sequence: Int = 0,
   to: Phone? = none,
   is_contested: Bool = false,
   is_only_nacked: Bool = false,
@@ -139,6 +140,7 @@ fn pair(file: File, file_number: Int, number: Int) -> List<Sent> {
         is_seen: true,
         file: file_number,
         step: step_number,
+        sequence: number,
         to,
       })
 
@@ -172,6 +174,15 @@ fn other_texts(file: File) -> List<Sent> {
     :other_text(_, id, _) = step else return none
     Sent { is_mtn: file.is_mtn, is_seen: false, replies: [:accept(id)] }
   })
+}
+
+fn Sent.is_taken(self) -> Bool { @is_seen and not @is_contested and @replies is [:accept(_)] }
+
+fn Sent.repeats(self, first: Sent) -> Bool {
+  @is_taken()
+    and first.is_taken()
+    and (@is_mtn, @sequence, @to, @replies)
+      == (first.is_mtn, first.sequence, first.to, first.replies)
 }
 
 // A word for each message, throttled attempt, unmatched receipt and problem.
@@ -212,7 +223,9 @@ fn expected(files: [File]) -> List<Text> {
   }
 
   for at, each in sent {
-    if each.is_seen {
+    if sent[..at].any(first => each.repeats(first)) {
+      words.push("copy")
+    } else if each.is_seen {
       words.push("{status_of(each, states[at], is_disputed[at])} {states[at].size}")
     }
   }
@@ -239,12 +252,14 @@ fn actual(files: [File]) -> List<Text> {
     seen.add_file("f", carriers[if file.is_mtn { 0 } else { 1 }], file.encode())
   }
 
+  seen.set_copies_aside()
   for entry in entries_of(seen) {
     match entry {
       :message(it) => words.push("{it.status.name} {it.submissions.sum(one => one.receipts.size)}")
       :throttled(_) => words.push("throttled 0")
       :unmatched_receipt(it) => words.push(it.reason.name)
       :unmatched_reply(_) => {}
+      :problem(it) if it.message.contains("looks like a copy") => words.push("copy")
       :problem(it) => words.push(it.message)
     }
   }

@@ -32,9 +32,9 @@ test "an unmatched receipt says why" {
 }
 
 test "an ambiguous receipt says where each of its submissions is" {
-  sent = submit(1) + accept(1, "7")
-  [_, _, :unmatched_receipt(it)] = entries_of(of_files([sent, receipt("7"), sent]))
-    else panic("there are two messages and a receipt")
+  files = [submit(1) + accept(1, "7"), receipt("7"), submit(2) + accept(2, "7")]
+  [_, _, :unmatched_receipt(it)] =
+    entries_of(of_files(files)) else panic("there are two messages and a receipt")
   expect it.receipt.at == Location { file: "file1", offset: 0 }
   expect it.fits == [Location { file: "file0", offset: 0 }, Location { file: "file2", offset: 0 }]
 }

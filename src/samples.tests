@@ -9,6 +9,7 @@ pub fn of_files(files: [List<u8>]) -> Traffic {
   carriers = profiles.parse(`{"glo": {"reply": "decimal", "receipt": "decimal"}}`)
   var seen = Traffic {}
   for at, bytes in files { seen.add_file("file{at}", carriers[0], bytes) }
+  seen.set_copies_aside()
   seen
 }
 

@@ -38,7 +38,7 @@ pub data Submission {
   place: Place,
   connection: Int,  // This is unique across all of the files.
   sequence: u32,
-  content: Content?,  // This is none if the body is damaged, or only the reply was read.
+  content: Content?,  // This is none if it's damaged or a copy, or only the reply was read.
   answer: Answer = :unanswered,
   keys: List<Key> = [],  // The carrier's identifier, or those that it may have if it's contested.
 }

@@ -32,9 +32,10 @@ test "a segment from another sender, or of another text, isn't a resubmission" {
 test "a send in another file counts, even beside an earlier one in this" {
   refused = submit(1) + throttle(1)
   taken = submit(2) + accept(2, "7")
-  expect resubmitted_in([taken, taken + refused]) == [true]
-  expect resubmitted_in([taken + refused, taken]) == [true]
-  expect resubmitted([taken, refused, bind(), taken]) == [true]
+  again = submit(2) + accept(2, "8")
+  expect resubmitted_in([again, taken + refused]) == [true]
+  expect resubmitted_in([taken + refused, again]) == [true]
+  expect resubmitted([taken, refused, bind(), again]) == [true]
 }
 
 test "a damaged submission that's throttled isn't an attempt" {

@@ -3,6 +3,7 @@ part traffic_rules
 
 import cursor
 import ./connection { Connection }
+import ./copies
 import ./fields { Fields, identifier_in, latin1 }
 import ./frames { Frame }
 import ./identifiers { Key }
@@ -172,6 +173,53 @@ pub fn Traffic.add_file(edit self, name: Str, carrier: Carrier, bytes: [u8]) {
   }
 
   @close(edit session)
+}
+
+// Call this once all the files are in. Like a damaged submit_sm, a copy becomes a problem and keeps
+// its identifier, so a receipt that quotes that fits two submissions.
+pub fn Traffic.set_copies_aside(edit self) {
+  claim if (old self).is_sound() { @is_sound() }
+  claim @files == old @files and @receipts == old @receipts and @stray_replies == old @stray_replies
+
+  // Each copy loses its content, and no other submission changes.
+  claim @submissions.size == (old @submissions).size
+  claim every at, before in old @submissions {
+    @submissions[at]
+      == if copies.is_copy(old @submissions, at) {
+        Submission { ..before, content: none }
+      } else {
+        before
+      }
+  }
+
+  // Each copy is listed, and no other problem is lost.
+  claim every at, before in old @submissions {
+    if copies.is_copy(old @submissions, at) {
+      any problem in @problems { problem.place == before.place }
+    }
+  }
+
+  claim every problem in old @problems { @problems.has(problem) }
+
+  found = copies.find(@submissions)
+  for at, first in found {
+    invariant every one, before in old @submissions {
+      @submissions[one].content
+        == if found.has(one) and not _rest.has(one) { none } else { before.content }
+    }
+
+    invariant every done, _ in found {
+      _rest.has(done)
+        or any problem in @problems { problem.place == (old @submissions)[done].place }
+    }
+
+    original = @submissions[first].place
+    source = "{@files[original.file].name}@{original.offset}"
+    @note(@submissions[at].place, "this submit_sm looks like a copy of the one at {source}")
+    @submissions[at].content = none
+  }
+
+  @problems.sort_by(problem => (problem.place.file, problem.place.offset))
 }
 
 // `bytes` is the whole file.

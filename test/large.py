@@ -40,7 +40,7 @@ def receipt(identifier, state=b"DELIVRD", source=b"234"):
     return pdu(5, 1, message(source, b"BANK", 4, text)) + pdu(0x80000005, 1, b"\0")
 
 
-def run(sessions, *options):
+def run(sessions, *options, exit_code=0):
     """Returns the lines that the program prints."""
     with open("carriers.json", "w") as file:
         json.dump({"mtn": {"reply": "hex", "receipt": "decimal"}}, file)
@@ -49,12 +49,15 @@ def run(sessions, *options):
         with open(name, "wb") as file:
             file.writelines(pdus)
     command = [os.environ["PROGRAM"], *options, "-p", "carriers.json", "-c", "mtn", *names]
-    return subprocess.run(command, check=True, stdout=subprocess.PIPE).stdout.splitlines()
+    ended = subprocess.run(command, stdout=subprocess.PIPE)
+    if ended.returncode != exit_code:
+        sys.exit(f"expected exit code {exit_code}, but got {ended.returncode}")
+    return ended.stdout.splitlines()
 
 
-def report_tally(sessions):
+def report_tally(sessions, exit_code=0):
     """Counts the report's entries by their status, reason or kind."""
-    entries = map(json.loads, run(sessions, "--json"))
+    entries = map(json.loads, run(sessions, "--json", exit_code=exit_code))
     return collections.Counter(e.get("status") or e.get("reason") or e["kind"] for e in entries)
 
 
@@ -135,6 +138,10 @@ def collisions(limit):
 
     repeats = [segment(n, 1, 255, 255, b"a") + accept(n, n) + receipt(n) for n in every]
     check("one segment", [repeats], {"incomplete": 1}, limit)
+
+    alike = [segment(1, 1, 1, 1, b"%d" % n) + accept(1, 7) for n in every]
+    expected = {"pending": COUNT, "problem": COUNT}
+    check("copies", [alike, alike], expected, limit, lambda files: report_tally(files, exit_code=1))
 
     deliveries = [pdu(5, 1, message(b"234", b"BANK", 0, b"STOP"))] * COUNT
     nacks = [pdu(0x80000000, 1, status=3)] * COUNT
