@@ -1,5 +1,6 @@
 // These tests run the real main on a simulated machine.
 import server/scenarios { CommandResult, read_file, run_command, start_command, write_file }
+import ./plans
 import ./wire {
   accept, bind, deliver, message_state, nack, receipt, receipted_id, reject, segment, submit,
   throttle, worded_receipt,
@@ -799,4 +800,46 @@ test "the report says where each copy's first is, and credits a receipt to neith
     run = run_on(sent + sent + wire.pdu(0x99, 2), sent + worded_receipt("id:26 stat:DELIVRD"))
     expect run.exit_code == 1 and run.stdout == "{expected}\n"
   })
+}
+
+// Each of `rows` is a line of the statement, from its status on.
+fn expect_rows(plan: Str, rows: [Str], total: u8 = 2) {
+  with_tool(() => {
+    var names = ""
+    for at, session in plans.sessions(plan, total) {
+      write_file("file{at}", session)
+      names.add(" file{at}")
+    }
+
+    expect run_command("-p p.json --customers c.json --statement acme -c glo{names}")
+      == CommandResult {
+        stdout: heading + rows.map(row => "BANK,{wire.phone},glo,{row}\n").join(""),
+      }
+  })
+}
+
+test "a text that stops at a refusal doesn't spoil the others" with scenarios {
+  (whole, rejected) = ("delivered,2,2,2,,", "failed,2,0,1,,rejected 0x14")
+  expect_rows("A1 A2 B1# C1 C2", [whole, rejected, whole])
+  expect_rows("B1# A1 A2 C1 C2", [rejected, whole, whole])
+  expect_rows("A1 A2 C1 C2 | B1#", [whole, whole, rejected])
+  expect_rows("A1 A2 B1! C1 C2", [whole, "unsent,2,0,1,,", whole])
+  expect_rows(
+    "A1 A2! | B1! C1 C2 C3",
+    ["incomplete,3,1,2,,", "unsent,3,0,1,,", "delivered,3,3,3,,"],
+    total: 3,
+  )
+}
+
+test "a text that's retried whole is one line, and doesn't spoil the others" with scenarios {
+  expect_rows("A1 A2# A1 A2 B1 B2", ["delivered,2,2,4,,", "delivered,2,2,2,,"])
+  expect_rows("A1 A2? | B1 B2x A1 A2", ["delivered,2,2,4,,", "failed,2,2,2,,UNDELIV"])
+}
+
+test "a refused repeat doesn't merge whole sendings" with scenarios {
+  expect_rows("A1x A2 | A1 A2x | A1#", ["failed,2,2,3,,rejected 0x14", "failed,2,2,2,,UNDELIV"])
+}
+
+test "a segment that could belong to either of two texts tangles them" with scenarios {
+  expect_rows("A1 T2# B1 T2", ["unresolved,2,2,4,,"])
 }
