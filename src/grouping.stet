@@ -1,6 +1,7 @@
 // Puts the segments of each multipart text together. They may be sent on different connections, be
 // sent again, and share their reference with another text, since it often has just 256 values.
 import ./parts { Reference }
+import ./sendings
 import ./submissions { Submission }
 
 pub data Group {
@@ -179,45 +180,29 @@ fn separate(submissions: [Submission], attempts: [Size]) -> List<Group> {
     each.is_tangled or has_one_wording(submissions, each.attempts)
   }
 
-  if consecutive_texts(submissions, attempts) is some(texts) and are_distinct(submissions, texts) {
-    return texts
+  // Each text begins with a first segment, so most references have just one.
+  may_be_several = attempts.count(at => submissions[at].segment() == 1) > 1
+  found = if may_be_several { sendings.owners(submissions, attempts) } else { none }
+  owners = found else return [group_of(submissions, attempts)]
+
+  var texts = Map<Size, List<Size>>()
+  for done, at in attempts {
+    invariant every one: Size {
+      texts.values().sum(own => own.count(member => member == one))
+        == attempts[..done].count(member => member == one)
+    }
+
+    texts.get_or_insert(owners[done], []).push(at)
   }
 
-  [Group { attempts, is_tangled: has_rival_segments(submissions, attempts) }]
+  texts.values().map(own => group_of(submissions, own))
 }
 
-// The words of each of a text's segments, or none where it wasn't sent.
-type Wording = List<List<u8>?>
+fn group_of(submissions: [Submission], attempts: [Size]) -> Group {
+  claim result.attempts == attempts
+  claim result.is_tangled or has_one_wording(submissions, attempts)
 
-// Segments that are sent again can look like another text. They can't have, if there's a segment
-// number at which every wording has words that no other has.
-fn are_distinct(submissions: [Submission], texts: [Group]) -> Bool {
-  if texts.size == 1 { return true }
-  var wordings = Set<Wording>()
-  for text in texts {
-    wording = wording_of(submissions, text)
-
-    // A refusal explains why a text stops short, and it would be hidden if it joined another.
-    last = submissions[text.attempts[text.attempts.size - 1]]
-    was_given_up = wording.has(none) and last.answer is :rejected(_) | :throttled
-    if not was_given_up { wordings.add(wording) }
-  }
-
-  for index in 0..Int(submissions[texts[0].attempts[0]].segment_count()) {
-    if Set.of(wordings.filter_map(wording => wording[index])).size == wordings.size { return true }
-  }
-
-  false
-}
-
-fn wording_of(submissions: [Submission], text: Group) -> Wording {
-  var wording: Wording = List.filled(Int(submissions[text.attempts[0]].segment_count()), none)
-  for at in text.attempts {
-    (number, words) = piece(submissions[at])
-    wording[Int(number) - 1] = words
-  }
-
-  wording
+  Group { attempts, is_tangled: has_rival_segments(submissions, attempts) }
 }
 
 // Says whether two attempts have the same segment number and different words.
@@ -243,106 +228,7 @@ fn has_rival_segments(submissions: [Submission], attempts: [Size]) -> Bool {
   false
 }
 
-// Returns none unless each text was sent in order, on one connection, before the next began. A
-// retry may come at any later time on that connection.
-fn consecutive_texts(submissions: [Submission], attempts: [Size]) -> List<Group>? {
-  claim if result is some(texts) {
-    every at: Size {
-      times_grouped(texts, at) == attempts.count(member => member == at)
-    }
-  }
-
-  claim if result is some(texts) {
-    every each in texts {
-      every at in each.attempts { attempts.has(at) }
-    }
-  }
-
-  claim if result is some(texts) {
-    every each in texts { has_one_wording(submissions, each.attempts) }
-  }
-
-  stretches = attempts.chunks_by(at => submissions[at].connection).list()
-  var texts = List<Group>()
-  var left_over = Map<(u8, List<u8>), Int>()  // The connection on which each was never accepted.
-  for done, stretch in stretches {
-    invariant every each in texts { has_one_wording(submissions, each.attempts) }
-    invariant every one: Size {
-      times_grouped(texts, one) == stretches[..done].sum(run => run.count(member => member == one))
-    }
-
-    var next = 1
-    var to_retry = Map<(u8, List<u8>), Size>()  // The text that each is a segment of.
-    for position, at in stretch {
-      invariant every each in texts { has_one_wording(submissions, each.attempts) }
-      invariant every each in texts {
-        every member in each.attempts { member < submissions.size }
-      }
-
-      invariant next >= 1
-      invariant if next > 1 {
-        texts.size > 0 and every member in texts[texts.size - 1].attempts {
-          submissions[member].segment() < next
-        }
-      }
-
-      invariant every owed, owner in to_retry {
-        owner < texts.size and any member in texts[owner].attempts {
-          submissions[member].segment() == owed.0
-            and submissions[member].content?.user_data == owed.1
-        }
-      }
-
-      invariant every one: Size {
-        times_grouped(texts, one)
-          == stretches[..done].sum(run => run.count(member => member == one))
-            + stretch[..position].count(member => member == one)
-      }
-
-      submission = submissions[at]
-      sent = piece(submission)
-      is_next = submission.segment() == next
-      retried = to_retry.swap_remove(sent)
-      if retried is none {
-        if not is_next { return none }
-        if next == 1 { texts.push(Group { attempts: [] }) }
-        next = next % submission.segment_count() + 1
-      } else if is_next and next > 1 {
-        return none  // It could be the retry of an earlier text, or go on with this one.
-      }
-
-      text = retried else texts.size - 1
-      texts[text].attempts.push(at)
-      if submission.answer is not :accepted(_) { to_retry[sent] = text }
-    }
-
-    // The rest of an unfinished text may be among another connection's segments.
-    if next > 1 and stretches.size > 1 { return none }
-    for sent, _ in to_retry { left_over[sent] = submissions[stretch[0]].connection }
-  }
-
-  prove every one: Size {
-    times_grouped(texts, one) == attempts.count(member => member == one)
-  } by {
-    count_by_runs(attempts, stretches, one)
-  }
-
-  // A retry on another connection could have passed for a segment of a different text there.
-  has_moved = attempts.any(at => {
-    left_over.get(piece(submissions[at])) is some(origin) and origin != submissions[at].connection
-  })
-
-  if has_moved { none } else { texts }
-}
-
 fn piece(submission: Submission) -> (u8, List<u8>) {
   content = submission.content else panic("a submission with a label has content")
   (submission.segment(), content.user_data)
-}
-
-proof fn count_by_runs(whole: [Size], runs: [List<Size>], one: Size) {
-  require runs.flat_map(run => run) == whole
-  claim runs.sum(run => run.count(member => member == one)) == whole.count(member => member == one)
-
-  sum_by_pieces(whole, runs, member => Int(member == one))
 }

@@ -1,0 +1,122 @@
+// Tells apart texts that share a reference, by reading their attempts as sendings. A sending is a
+// text's segments in order on one connection, with their own retries.
+import ./submissions { Submission }
+
+// A segment's number and words.
+data Piece { number: Int, words: [u8] }
+
+// One attempt. `at` is its position among those that share the reference.
+data Send { at: Size, piece: Piece, connection: Int, is_accepted: Bool, is_refused: Bool }
+
+type Sending {
+  total: Int,
+  sends: List<Send> = [],
+  latest: List<Send> = [],  // The last attempt at each of the segments that it got to.
+}
+
+fn Sending.add(edit self, send: Send) {
+  from send
+
+  @sends.push(send)
+  index = send.piece.number - 1
+  if index == @latest.size { @latest.push(send) } else { @latest[index] = send }
+}
+
+fn Sending.connection(self) -> Int { @sends[0].connection }
+fn Sending.wording(self) -> List<Piece> { @latest.map(send => send.piece) }
+fn Sending.is_whole(self) -> Bool { @latest.size == @total }
+fn Sending.goes_on_with(self, piece: Piece) -> Bool { piece.number == @latest.size + 1 }
+
+// A refusal explains why it isn't whole.
+fn Sending.stops(self) -> Bool { not @is_whole() and @sends[@sends.size - 1].is_refused }
+
+// Returns a number for each attempt, which it shares with the others of its text. Returns none if
+// the texts can't be told apart.
+pub fn owners(submissions: [Submission], attempts: [Size]) -> List<Size>? {
+  total = Int(submissions[attempts[0]].segment_count())
+  sends = List.filled_by(attempts.size, at => send_of(submissions[attempts[at]], at))
+  var split = Split { total }
+  for stretch in sends.chunks_by(send => send.connection) {
+    if not split.add_connection(stretch) { return none }
+  }
+
+  if not split.are_finished() or split.has_moved() or not split.are_distinct() { return none }
+
+  var found = List.filled(attempts.size, Size(0))
+  for at, sending in split.sendings {
+    for send in sending.sends { found[send.at] = at }
+  }
+
+  found
+}
+
+fn send_of(submission: Submission, at: Size) -> Send {
+  some(content) = submission.content else panic("a segment has content")
+  Send {
+    at,
+    piece: Piece { number: submission.segment(), words: content.user_data },
+    connection: submission.connection,
+    is_accepted: submission.answer is :accepted(_),
+    is_refused: submission.answer is :rejected(_) | :throttled,
+  }
+}
+
+// The sendings of one reference, which are named by their positions.
+type Split {
+  total: Int,
+  sendings: List<Sending> = [],
+  left_over: Map<Piece, Size> = Map(),  // A sending whose connection ended without this accepted.
+}
+
+// Returns false if a segment is out of order. A retry may come at any later time on its connection.
+fn Split.add_connection(edit self, stretch: [Send]) -> Bool {
+  from stretch
+
+  if stretch[0].piece.number != 1 { return false }
+
+  var owed = Map<Piece, Size>()  // The sending that has yet to get each of these accepted.
+  for send in stretch {
+    debtor = owed.swap_remove(send.piece)
+    goes_on = @sendings.last() is some(current) and current.goes_on_with(send.piece)
+    if debtor is none {
+      if send.piece.number == 1 {
+        @sendings.push(Sending { total: @total })
+      } else if not goes_on {
+        return false
+      }
+    } else if goes_on {
+      return false  // It could be the retry of an earlier text, or go on with this one.
+    }
+
+    owner = debtor else @sendings.size - 1
+    @sendings[owner].add(send)
+    if not send.is_accepted { owed[send.piece] = owner }
+  }
+
+  for piece, owner in owed { @left_over[piece] = owner }
+  true
+}
+
+// The rest of an unfinished sending may be among later segments, or another connection's.
+fn Split.are_finished(self) -> Bool {
+  last = @sendings[@sendings.size - 1]
+  @sendings[..@sendings.size - 1].all(each => each.is_whole())
+    and (last.is_whole() or last.connection() == @sendings[0].connection())
+}
+
+// A retry on another connection could have passed for a segment of a different text there.
+fn Split.has_moved(self) -> Bool {
+  @sendings.any(sending => sending.latest.any(send => {
+    @left_over.get(send.piece) is some(debtor) and @sendings[debtor].connection() != send.connection
+  }))
+}
+
+// Segments that are sent again can look like another text. They can't have, if there's a segment
+// number at which every wording has words that no other has. A sending that stops is left out,
+// since its refusal would be hidden if it joined another.
+fn Split.are_distinct(self) -> Bool {
+  wordings = Set.of(@sendings.filter_map(each => if each.stops() { none } else { each.wording() }))
+  any index in 0..@total {
+    Set.of(wordings.filter_map(wording => wording.get(index))).size == wordings.size
+  }
+}
