@@ -72,13 +72,15 @@
 - A segment that's sent more than once has arrived if any attempt did. Otherwise it's `pending` if
   any attempt is, or else `unresolved` if any is. It's `failed` only if they all failed.
 - Two texts with one reference are assumed not to be on their way to one phone at once.
-- Texts that share a reference are told apart if each was sent in order on one connection, and
-  there's a segment number at which they all have different words. Whole copies, and a text that
-  stops at a refusal, are left out of that comparison.
+- A sending is a text's segments in order on one connection. It's whole, or it stops at a rejected
+  or throttled segment. A segment that wasn't accepted may be retried later on that connection.
+- Texts that share a reference are told apart if they were sent in such sendings, and there's a
+  segment number at which they all have different words. Whole repeats, and sendings that stop, are
+  left out of that comparison. If there's only one connection, its last text may be unfinished.
 - Otherwise they make a single message. It's `unresolved` and marked as tangled, if two segments
   have one number and different words.
 - Any accepted segment may be sent again. So if texts A and B share a phone and a reference, and A's
-  first half and B's second follow them, all of those are `unresolved`.
+  first half and B's second follow them, all of those are `unresolved`, even if A stopped short.
 - A text that's sent again whole counts as two, each with its own status, if both were sent in
   order. So both are `failed` if each lost a different segment. The same goes for a second sending
   that stops at a refusal.

@@ -21,8 +21,13 @@ test "a segment is billed once, however often it went" {
 
 test "a text that was only ever throttled is unsent, even if it's tangled" {
   expect outline([submit(1), throttle(1), submit(2), throttle(2)]) == [(:unsent, 0, 2)]
-  other = each(segment(2, 2, 2), segment(2, 1, 2), segment(2, 1, 2, "Other"))
-  expect outline([segment(1, 1, 2), throttle(1), other, throttle(2)]) == [(:unsent, 0, 2)]
+  first = segment(1, 1, 2) + throttle(1)
+  expect outline([first, each(segment(2, 2, 2), segment(2, 1, 2)), throttle(2)])
+    == [(:unsent, 0, 2)]
+
+  other = segment(2, 1, 2, "Other") + throttle(2)
+  expect outline([first, other]) == [(:unsent, 0, 1), (:unsent, 0, 1)]
+  expect outline([segment(3, 2, 2), throttle(3), first, other]) == [(:unsent, 0, 3)]
 }
 
 test "throttled attempts go to their own text, among those that share a reference" {

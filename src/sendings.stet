@@ -28,7 +28,11 @@ fn Sending.is_whole(self) -> Bool { @latest.size == @total }
 fn Sending.goes_on_with(self, piece: Piece) -> Bool { piece.number == @latest.size + 1 }
 
 // A refusal explains why it isn't whole.
-fn Sending.stops(self) -> Bool { not @is_whole() and @sends[@sends.size - 1].is_refused }
+fn Sending.stops(self) -> Bool {
+  not @is_whole() and (@latest[@latest.size - 1].is_refused or @sends[@sends.size - 1].is_refused)
+}
+
+fn Sending.is_finished(self) -> Bool { @is_whole() or @stops() }
 
 // Returns a number for each attempt, which it shares with the others of its text. Returns none if
 // the texts can't be told apart.
@@ -100,8 +104,8 @@ fn Split.add_connection(edit self, stretch: [Send]) -> Bool {
 // The rest of an unfinished sending may be among later segments, or another connection's.
 fn Split.are_finished(self) -> Bool {
   last = @sendings[@sendings.size - 1]
-  @sendings[..@sendings.size - 1].all(each => each.is_whole())
-    and (last.is_whole() or last.connection() == @sendings[0].connection())
+  @sendings[..@sendings.size - 1].all(each => each.is_finished())
+    and (last.is_finished() or last.connection() == @sendings[0].connection())
 }
 
 // A retry on another connection could have passed for a segment of a different text there.
@@ -111,12 +115,37 @@ fn Split.has_moved(self) -> Bool {
   }))
 }
 
-// Segments that are sent again can look like another text. They can't have, if there's a segment
-// number at which every wording has words that no other has. A sending that stops is left out,
-// since its refusal would be hidden if it joined another.
+// Segments that are sent again can look like another text. They can't have, if each wording has a
+// segment that's no repeat, and there's a segment number at which they all have different words. A
+// sending that stops needn't pass that test, since it can't pass for a delivered text.
 fn Split.are_distinct(self) -> Bool {
-  wordings = Set.of(@sendings.filter_map(each => if each.stops() { none } else { each.wording() }))
-  any index in 0..@total {
+  all = @sendings.map(each => each.wording())
+  originals = @originals(all)
+  var wordings = Set<List<Piece>>(), original_wordings = Set<List<Piece>>()
+  for at, sending in @sendings {
+    if sending.stops() { continue }
+    wordings.add(all[at])
+    if originals.has(at) { original_wordings.add(all[at]) }
+  }
+
+  original_wordings.size == wordings.size and any index in 0..@total {
     Set.of(wordings.filter_map(wording => wording.get(index))).size == wordings.size
   }
+}
+
+// The sendings that are the first with some segment, which no other wording has on another
+// connection. `wordings` has each sending's.
+fn Split.originals(self, wordings: [List<Piece>]) -> Set<Size> {
+  var origins = Map<Piece, Size?>()
+  for at, sending in @sendings {
+    for piece in wordings[at] {
+      edit origin = origins.get_or_insert(piece, at)
+      first = origin else continue
+      if @sendings[first].connection() != sending.connection() and wordings[first] != wordings[at] {
+        origin = none
+      }
+    }
+  }
+
+  Set.of(origins.filter_map((_, origin) => origin))
 }

@@ -1,0 +1,47 @@
+import ./grouping
+import ./plans
+import ./samples { of_files }
+
+// Returns the words of each text's attempts. plans.tests has the notation.
+fn texts(plan: Str, total: u8 = 2) -> Text {
+  words = plan.words().filter(word => word is not "|" | "/")
+  groups = grouping.group_with_throttled(of_files(plans.sessions(plan, total)).submissions)
+  shown = groups.sorted_by(group => group.attempts[0]).map(group => {
+    if group.is_tangled { "tangled" } else { group.attempts.map(at => words[at]).join(" ") }
+  })
+
+  shown.join(", ")
+}
+
+fn with_stops(plan: Str) -> Text { texts(plan) }
+
+// T2 is an ending that two texts share, and H1 an opening.
+test with_stops {
+  "A1# B1! C1#"       => "A1#, B1!, C1#"
+  "A1# B1# A1#"       => "A1# A1#, B1#"
+  "A1 A2 / B1#"       => "A1 A2, B1#"
+  "A1 T2 B1# C1 T2"   => "A1 T2, B1#, C1 T2"
+  "H1 A2 H1 B2 H1#"   => "H1 A2, H1 B2, H1#"
+  "A1# A1 T2 B1 T2"   => "A1# A1 T2, B1 T2"
+  "A1? B1 B2"         => "tangled"
+  "A1# A1 B1 B2"      => "tangled"
+  "A1 B1# A2"         => "tangled"
+  "A1 A2# B1# A2"     => "tangled"
+  "A1# B1 A1 A2 B2"   => "tangled"
+  "A1# B1 B2 A1 B2"   => "tangled"
+  "H1# A2 H1 B2"      => "tangled"
+  "H1# | H1 A2 H1 B2" => "tangled"
+}
+
+fn in_threes(plan: Str) -> Text { texts(plan, total: 3) }
+
+test in_threes {
+  "A1 A2# B1 B2 B3"              => "A1 A2#, B1 B2 B3"
+  "A1? A2! B1 B2 B3"             => "A1? A2!, B1 B2 B3"
+  "A1# A2# A1 B1 B2 B3"          => "A1# A2# A1, B1 B2 B3"
+  "H1 A2# H1 B2 B3"              => "H1 A2#, H1 B2 B3"
+  "A1 A2# A1 A2"                 => "A1 A2# A1 A2"
+  "A1 A2# B1 B2 A2 A3"           => "tangled"
+  "A1 A2# B1 B2 B3 A1 B2 B3"     => "tangled"
+  "A1 B2 B3 | A1 A2# | B1 B2 B3" => "tangled"
+}
