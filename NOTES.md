@@ -81,9 +81,15 @@
   have one number and different words.
 - Any accepted segment may be sent again. So if texts A and B share a phone and a reference, and A's
   first half and B's second follow them, all of those are `unresolved`, even if A stopped short.
-- A text that's sent again whole counts as two, each with its own status, if both were sent in
-  order. So both are `failed` if each lost a different segment. The same goes for a second sending
-  that stops at a refusal.
+- If one of a sending's segments was refused or never answered, and wasn't accepted on a retry of
+  its own, the sending joins the next whole sending of the same words in its file, or else the first
+  in another file. If there's none, it's a text by itself, even beside another such sending. One
+  with an `ambiguous` reply joins in the same way.
+- A whole sending may have refused segments too, and then joins another in its turn. If that leads
+  back to where it began, they all join the first that was accepted in full, if there is one.
+- Two sendings that were each accepted in full count as two, each with its own status. So both are
+  `failed` if each lost a different segment.
+- A segment that could be one text's retry, or else part of a text with other words, tangles them.
 - A throttled attempt is `resubmitted` if the same words went to the same phone without being
   throttled, later in that file or in any other of that carrier's. The sender has to be the same
   too, as do a segment's reference and numbers.

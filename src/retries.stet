@@ -1,6 +1,7 @@
 // Joins the attempts at each one-part text. Such a text has no reference, so a retry is known only
 // by having the same words.
 import ./grouping { Group }
+import ./sendings
 import ./submissions { Content, Submission }
 
 pub spec fn is_one_part(submission: Submission) -> Bool {
@@ -111,12 +112,5 @@ fn join(submissions: [Submission], sends: [Size]) -> List<Group> {
 // Returns the send whose text this one belongs to, which may be itself, or none if it finds none.
 fn joins(submissions: [Submission], accepted: [Size], at: Size) -> Size? {
   if submissions[at].answer is :accepted(_) | :contested { return at }
-
-  file = submissions[at].place.file
-  next = accepted.get(accepted.partition_point(send => send < at))
-  if next is some(send) and submissions[send].place.file == file { return send }
-  if accepted.first() is some(send) and submissions[send].place.file != file { return send }
-
-  // No earlier file has an accepted send, so the next one is the first in another file.
-  next
+  sendings.retry_among(accepted, at, send => submissions[send].place.file)
 }

@@ -1,12 +1,20 @@
 // Tells apart texts that share a reference, by reading their attempts as sendings. A sending is a
 // text's segments in order on one connection, with their own retries.
+import graph { UnionFind }
 import ./submissions { Submission }
 
 // A segment's number and words.
 data Piece { number: Int, words: [u8] }
 
 // One attempt. `at` is its position among those that share the reference.
-data Send { at: Size, piece: Piece, connection: Int, is_accepted: Bool, is_refused: Bool }
+data Send {
+  at: Size,
+  piece: Piece,
+  file: Size,
+  connection: Int,
+  is_accepted: Bool,
+  is_refused: Bool,
+}
 
 type Sending {
   total: Int,
@@ -22,6 +30,7 @@ fn Sending.add(edit self, send: Send) {
   if index == @latest.size { @latest.push(send) } else { @latest[index] = send }
 }
 
+fn Sending.file(self) -> Size { @sends[0].file }
 fn Sending.connection(self) -> Int { @sends[0].connection }
 fn Sending.wording(self) -> List<Piece> { @latest.map(send => send.piece) }
 fn Sending.is_whole(self) -> Bool { @latest.size == @total }
@@ -34,6 +43,15 @@ fn Sending.stops(self) -> Bool {
 
 fn Sending.is_finished(self) -> Bool { @is_whole() or @stops() }
 
+fn Sending.is_accepted_in_full(self) -> Bool {
+  @is_whole() and @latest.all(send => send.is_accepted)
+}
+
+// It has these words for that segment, or didn't get that far.
+fn Sending.allows(self, piece: Piece) -> Bool {
+  @latest.get(piece.number - 1) is not some(send) or send.piece == piece
+}
+
 // Returns a number for each attempt, which it shares with the others of its text. Returns none if
 // the texts can't be told apart.
 pub fn owners(submissions: [Submission], attempts: [Size]) -> List<Size>? {
@@ -44,11 +62,17 @@ pub fn owners(submissions: [Submission], attempts: [Size]) -> List<Size>? {
     if not split.add_connection(stretch) { return none }
   }
 
-  if not split.are_finished() or split.has_moved() or not split.are_distinct() { return none }
+  if not split.are_finished() or not split.are_distinct() { return none }
+
+  var texts = UnionFind.new()
+  for linked in split.linked_sendings() {
+    if not split.agree(linked) { return none }
+    split.join(linked, edit texts)
+  }
 
   var found = List.filled(attempts.size, Size(0))
   for at, sending in split.sendings {
-    for send in sending.sends { found[send.at] = at }
+    for send in sending.sends { found[send.at] = texts.find(at) }
   }
 
   found
@@ -59,6 +83,7 @@ fn send_of(submission: Submission, at: Size) -> Send {
   Send {
     at,
     piece: Piece { number: submission.segment(), words: content.user_data },
+    file: submission.place.file,
     connection: submission.connection,
     is_accepted: submission.answer is :accepted(_),
     is_refused: submission.answer is :rejected(_) | :throttled,
@@ -69,7 +94,12 @@ fn send_of(submission: Submission, at: Size) -> Send {
 type Split {
   total: Int,
   sendings: List<Sending> = [],
-  left_over: Map<Piece, Size> = Map(),  // A sending whose connection ended without this accepted.
+
+  // Two sendings are linked if a segment of one could be the retry that the other is owed.
+  links: UnionFind = UnionFind.new(),
+
+  // The first and the last sending whose connection ended without this being accepted.
+  left_over: Map<Piece, (Size, Size)> = Map(),
 }
 
 // Returns false if a segment is out of order. A retry may come at any later time on its connection.
@@ -82,22 +112,18 @@ fn Split.add_connection(edit self, stretch: [Send]) -> Bool {
   for send in stretch {
     debtor = owed.swap_remove(send.piece)
     goes_on = @sendings.last() is some(current) and current.goes_on_with(send.piece)
-    if debtor is none {
-      if send.piece.number == 1 {
-        @sendings.push(Sending { total: @total })
-      } else if not goes_on {
-        return false
-      }
-    } else if goes_on {
-      return false  // It could be the retry of an earlier text, or go on with this one.
+    if debtor is none and not goes_on {
+      if send.piece.number != 1 { return false }
+      @sendings.push(Sending { total: @total })
     }
 
-    owner = debtor else @sendings.size - 1
+    owner = if debtor is some(retried) and not goes_on { retried } else { @sendings.size - 1 }
+    if debtor is some(earlier) { _ = @links.union(earlier, owner) }
     @sendings[owner].add(send)
     if not send.is_accepted { owed[send.piece] = owner }
   }
 
-  for piece, owner in owed { @left_over[piece] = owner }
+  for piece, owner in owed { @left_over.get_or_insert(piece, (owner, owner)).1 = owner }
   true
 }
 
@@ -106,13 +132,6 @@ fn Split.are_finished(self) -> Bool {
   last = @sendings[@sendings.size - 1]
   @sendings[..@sendings.size - 1].all(each => each.is_finished())
     and (last.is_finished() or last.connection() == @sendings[0].connection())
-}
-
-// A retry on another connection could have passed for a segment of a different text there.
-fn Split.has_moved(self) -> Bool {
-  @sendings.any(sending => sending.latest.any(send => {
-    @left_over.get(send.piece) is some(debtor) and @sendings[debtor].connection() != send.connection
-  }))
 }
 
 // Segments that are sent again can look like another text. They can't have, if each wording has a
@@ -148,4 +167,51 @@ fn Split.originals(self, wordings: [List<Piece>]) -> Set<Size> {
   }
 
   Set.of(origins.filter_map((_, origin) => origin))
+}
+
+// Adds the links between connections, and returns each set of linked sendings, in order.
+fn Split.linked_sendings(edit self) -> List<List<Size>> {
+  for at, sending in @sendings {
+    for send in sending.latest {
+      (first, last) = @left_over.get(send.piece) else continue
+      for debtor in [first, last] {
+        if @sendings[debtor].connection() != send.connection { _ = @links.union(debtor, at) }
+      }
+    }
+  }
+
+  labels = @links.labels(@sendings.size)
+  List.filled_by(@sendings.size, at => Size(at)).group_by(at => labels[at]).values()
+}
+
+// Unless linked sendings have the same words, some segment could belong to either of two texts.
+fn Split.agree(self, linked: [Size]) -> Bool {
+  longest = linked.max_by(at => @sendings[at].latest.size) else return true
+  linked.all(at => @sendings[at].latest.all(send => @sendings[longest].allows(send.piece)))
+}
+
+// Joins each of the linked sendings that wasn't accepted in full to a whole one, if it finds any.
+fn Split.join(self, linked: [Size], edit texts: UnionFind) {
+  whole = linked.filter(at => @sendings[at].is_whole())
+  accepted = whole.first_where(at => @sendings[at].is_accepted_in_full())
+  for at in linked {
+    if @sendings[at].is_accepted_in_full() { continue }
+    retry = retry_among(whole, at, each => @sendings[each].file()) else continue
+
+    // The refused sendings of two files can join each other, and then a third may have their retry.
+    is_ring = not texts.union(at, retry)
+    if is_ring and accepted is some(full) { _ = texts.union(at, full) }
+  }
+}
+
+// Returns the next of the sorted `candidates` in the same file as `at`, or else the first in
+// another file.
+pub fn retry_among(candidates: [Size], at: Size, file_of: fn(Size) -> Size) -> Size? {
+  file = file_of(at)
+  next = candidates.get(candidates.partition_point(each => each <= at))
+  if next is some(found) and file_of(found) == file { return found }
+  if candidates.first() is some(found) and file_of(found) != file { return found }
+
+  // No earlier file has a candidate, so the next one is the first in another file.
+  next
 }
