@@ -23,6 +23,9 @@
 13. A customers file in which no entry ends in a star gives the same answers as before stars had a
     meaning.
 14. Giving a session twice never raises a bill.
+15. Texts that have no segment's words in common, and are sent one after another in sendings (see
+    below), get the lines that they'd get if each had its own reference.
+16. Segments of two texts are never mixed into a `delivered` line, beyond README.md's limits.
 
 ## Other rules
 **Connections and replies**
@@ -85,6 +88,8 @@
   its own, the sending joins the next whole sending of the same words in its file, or else the first
   in another file. If there's none, it's a text by itself, even beside another such sending. One
   with an `ambiguous` reply joins in the same way.
+- Repeating only segments that weren't accepted, on the same connection, counts as their own retries.
+  A run that goes on, in order from segment 1, to one that was accepted is a new sending.
 - A whole sending may have refused segments too, and then joins another in its turn. If that leads
   back to where it began, they all join the first that was accepted in full, if there is one.
 - Two sendings that were each accepted in full count as two, each with its own status. So both are

@@ -19,7 +19,9 @@ data Send {
 type Sending {
   total: Int,
   sends: List<Send> = [],
-  latest: List<Send> = [],  // The last attempt at each of the segments that it got to.
+  latest: List<Send> = [],     // The last attempt at each of the segments that it got to.
+  is_overtaken: Bool = false,  // Another's retry came in place of its next segment.
+  resumed_by: Size? = none,    // A later sending retried all of its segments, and then went on.
 }
 
 fn Sending.add(edit self, send: Send) {
@@ -34,7 +36,10 @@ fn Sending.file(self) -> Size { @sends[0].file }
 fn Sending.connection(self) -> Int { @sends[0].connection }
 fn Sending.wording(self) -> List<Piece> { @latest.map(send => send.piece) }
 fn Sending.is_whole(self) -> Bool { @latest.size == @total }
-fn Sending.goes_on_with(self, piece: Piece) -> Bool { piece.number == @latest.size + 1 }
+
+fn Sending.goes_on_with(self, piece: Piece) -> Bool {
+  piece.number == @latest.size + 1 and not @is_overtaken
+}
 
 // A refusal explains why it isn't whole.
 fn Sending.stops(self) -> Bool {
@@ -100,7 +105,15 @@ type Split {
 
   // The first and the last sending whose connection ended without this being accepted.
   left_over: Map<Piece, (Size, Size)> = Map(),
+
+  // These two are about the connection that's being read.
+  owed: Map<Piece, Size> = Map(),  // The sending that has yet to get each of these accepted.
+  replay: Replay? = none,
 }
+
+// A run of retries, in order from a sending's first segment. They may turn out to be a new sending.
+// `start` is where they begin among its sends, and `reached` is the highest segment so far.
+data Replay { sending: Size, start: Size, reached: Int }
 
 // Returns false if a segment is out of order. A retry may come at any later time on its connection.
 fn Split.add_connection(edit self, stretch: [Send]) -> Bool {
@@ -108,28 +121,93 @@ fn Split.add_connection(edit self, stretch: [Send]) -> Bool {
 
   if stretch[0].piece.number != 1 { return false }
 
-  var owed = Map<Piece, Size>()  // The sending that has yet to get each of these accepted.
   for send in stretch {
-    debtor = owed.swap_remove(send.piece)
-    goes_on = @sendings.last() is some(current) and current.goes_on_with(send.piece)
-    if debtor is none and not goes_on {
-      if send.piece.number != 1 { return false }
-      @sendings.push(Sending { total: @total })
+    debtor = @owed.swap_remove(send.piece)
+    replay = @replay.take()
+    if debtor is some(retried) and @is_retry(send.piece, retried, replay) {
+      @replay = @replay_after(send.piece, retried, replay)
+      @add(retried, send)
+      edit current = @sendings[@sendings.size - 1]
+      if current.goes_on_with(send.piece) { current.is_overtaken = true }
+      continue
     }
 
-    owner = if debtor is some(retried) and not goes_on { retried } else { @sendings.size - 1 }
-    if debtor is some(earlier) { _ = @links.union(earlier, owner) }
-    @sendings[owner].add(send)
-    if not send.is_accepted { owed[send.piece] = owner }
+    if send.piece.number == 1 {
+      @sendings.push(Sending { total: @total })
+    } else if replay is some(run) and @begins_anew(run, send.piece) {
+      @split_off(run, send.piece)
+    } else if not @current().goes_on_with(send.piece) {
+      return false
+    }
+
+    @add(@sendings.size - 1, send)
+    if debtor is some(earlier) { _ = @links.union(earlier, @sendings.size - 1) }
   }
 
-  for piece, owner in owed { @left_over.get_or_insert(piece, (owner, owner)).1 = owner }
+  for piece, owner in replace(edit @owed, Map()) {
+    @left_over.get_or_insert(piece, (owner, owner)).1 = owner
+  }
+
+  @replay = none
   true
+}
+
+fn Split.current(self) -> read Sending { @sendings[@sendings.size - 1] }
+
+fn Split.add(edit self, owner: Size, send: Send) {
+  from send
+
+  @sendings[owner].add(send)
+  if not send.is_accepted { @owed[send.piece] = owner }
+}
+
+// A segment that `debtor` is owed goes on with the current sending if it can, except in a replay.
+fn Split.is_retry(self, piece: Piece, debtor: Size, replay: Replay?) -> Bool {
+  if replay is some(run) and @extends(run, piece) { return debtor == run.sending }
+  not @current().goes_on_with(piece)
+}
+
+fn Split.extends(self, run: Replay, piece: Piece) -> Bool {
+  piece.number == run.reached + 1 and @sendings[run.sending].allows(piece)
+}
+
+fn Split.replay_after(self, piece: Piece, retried: Size, before: Replay?) -> Replay? {
+  if piece.number == 1 {
+    // No sending can begin in the middle of another.
+    if not @current().is_finished() { return none }
+    return Replay { sending: retried, start: @sendings[retried].sends.size, reached: 1 }
+  }
+
+  run = try before
+  if run.sending != retried or piece.number > run.reached + 1 { return none }
+  Replay { ..run, reached: max(run.reached, piece.number) }
+}
+
+// The replay has come to a segment that's no retry, and isn't simply going on with the current one.
+fn Split.begins_anew(self, run: Replay, piece: Piece) -> Bool {
+  @extends(run, piece)
+    and not (run.sending == @sendings.size - 1 and @current().goes_on_with(piece))
+}
+
+// Makes the replay's sends into a new sending, which `next` will go on with.
+fn Split.split_off(edit self, run: Replay, next: Piece) {
+  new = @sendings.size
+  replayed = replace(edit @sendings[run.sending], Sending { total: @total })
+  for send in replayed.sends[..run.start] { @sendings[run.sending].add(send) }
+  if next.number > replayed.latest.size { @sendings[run.sending].resumed_by = new }
+
+  @sendings.push(Sending { total: @total })
+  for send in replayed.sends[run.start..] {
+    _ = @owed.swap_remove(send.piece)
+    @add(new, send)
+  }
+
+  _ = @links.union(run.sending, new)
 }
 
 // The rest of an unfinished sending may be among later segments, or another connection's.
 fn Split.are_finished(self) -> Bool {
-  last = @sendings[@sendings.size - 1]
+  last = @current()
   @sendings[..@sendings.size - 1].all(each => each.is_finished())
     and (last.is_finished() or last.connection() == @sendings[0].connection())
 }
@@ -196,7 +274,9 @@ fn Split.join(self, linked: [Size], edit texts: UnionFind) {
   accepted = whole.first_where(at => @sendings[at].is_accepted_in_full())
   for at in linked {
     if @sendings[at].is_accepted_in_full() { continue }
-    retry = retry_among(whole, at, each => @sendings[each].file()) else continue
+    retry = @sendings[at].resumed_by
+      else retry_among(whole, at, each => @sendings[each].file())
+      else continue
 
     // The refused sendings of two files can join each other, and then a third may have their retry.
     is_ring = not texts.union(at, retry)

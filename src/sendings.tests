@@ -37,6 +37,14 @@ fn joined(plan: Str) -> Text { texts(plan) }
 
 test joined {
   "A1 A2? B1 B2 A1 A2"          => "A1 A2? A1 A2, B1 B2"
+  "A1# B1 B2 A1 A2"             => "A1# A1 A2, B1 B2"
+  "A1# A2 A1 A2 B1 B2"          => "A1# A2 A1 A2, B1 B2"
+  "A1# A2 A1 A1 A2"             => "A1# A2 A1, A1 A2"
+  "A1# A2 B1# A1 A2"            => "A1# A2 A1 A2, B1#"
+  "A1# A2 B1# A1 B2"            => "A1# A2 A1, B1# B2"
+  "A1! A2! B1! A1 A2"           => "A1! A2! A1 A2, B1!"
+  "A1! A2! B1! A1 A2! A2"       => "A1! A2! A1 A2! A2, B1!"
+  "A1# T2 B1 A1 T2"             => "A1# T2 A1, B1 T2"
   "A1 A2# A1 A2# B1 B2"         => "A1 A2# A1 A2#, B1 B2"
   "A1 A2# A1 A2x A1 A2"         => "A1 A2# A1 A2x, A1 A2"
   "A1x A2 | A1 A2# / A1 A2x"    => "A1x A2, A1 A2# A1 A2x"
@@ -56,15 +64,19 @@ test joined {
 fn in_threes(plan: Str) -> Text { texts(plan, total: 3) }
 
 test in_threes {
-  "A1 A2# B1 B2 B3"              => "A1 A2#, B1 B2 B3"
-  "A1? A2! B1 B2 B3"             => "A1? A2!, B1 B2 B3"
-  "A1# A2# A1 B1 B2 B3"          => "A1# A2# A1, B1 B2 B3"
-  "H1 A2# H1 B2 B3"              => "H1 A2#, H1 B2 B3"
-  "A1 A2# B1 B2 B3 A1 A2 A3"     => "A1 A2# A1 A2 A3, B1 B2 B3"
-  "A1 A2# A1 A2#"                => "A1 A2#, A1 A2#"
-  "H1 H2# A3 H1 H2 B3"           => "tangled"
-  "A1 A2# A1 A2"                 => "A1 A2# A1 A2"
-  "A1 A2# B1 B2 A2 A3"           => "tangled"
-  "A1 A2# B1 B2 B3 A1 B2 B3"     => "tangled"
-  "A1 B2 B3 | A1 A2# | B1 B2 B3" => "tangled"
+  "A1 A2# B1 B2 B3"                     => "A1 A2#, B1 B2 B3"
+  "A1? A2! B1 B2 B3"                    => "A1? A2!, B1 B2 B3"
+  "A1# A2# A1 B1 B2 B3"                 => "A1# A2# A1, B1 B2 B3"
+  "H1 A2# H1 B2 B3"                     => "H1 A2#, H1 B2 B3"
+  "A1 A2# B1 B2 B3 A1 A2 A3"            => "A1 A2# A1 A2 A3, B1 B2 B3"
+  "A1# B1 B2 B3 A1 A2#"                 => "A1# A1 A2#, B1 B2 B3"
+  "A1# A2# A3 A1 A2 B1 B2 B3"           => "A1# A2# A3 A1 A2, B1 B2 B3"
+  "A1# A2# A3 A1 A2# A2 A3 B1#"         => "A1# A2# A3 A1 A2# A2 A3, B1#"
+  "A1# A2# A3# B1 B2# A1# A2 A3# A1 A3" => "A1# A2# A3# A1# A2 A3# A1 A3, B1 B2#"
+  "A1 A2# A1 A2#"                       => "A1 A2#, A1 A2#"
+  "H1 H2# A3 H1 H2 B3"                  => "tangled"
+  "A1 A2# A1 A2"                        => "A1 A2# A1 A2"
+  "A1 A2# B1 B2 A2 A3"                  => "tangled"
+  "A1 A2# B1 B2 B3 A1 B2 B3"            => "tangled"
+  "A1 B2 B3 | A1 A2# | B1 B2 B3"        => "tangled"
 }
