@@ -5,6 +5,7 @@ The optional argument is the number of texts.
 """
 import collections
 import csv
+import itertools
 import json
 import math
 import os
@@ -173,6 +174,44 @@ def retries(limit):
     check("one long text", [repeats], expected, limit, statement_tally)
 
 
+def sendings(limit):
+    """Nor may these, in which all the texts have one phone and reference."""
+    numbers = itertools.count()
+
+    def sent(words, *replies, total=2):
+        """A sending, with + for each segment that's accepted and delivered, and # if it's rejected."""
+        pdus = b""
+        for number, reply in enumerate(replies, 1):
+            n = next(numbers)
+            pdus += segment(n, 1, number, total, words)
+            pdus += accept(n, n) + receipt(n) if reply == "+" else pdu(0x80000004, n, status=0x14)
+        return pdus
+
+    def expect(name, sessions, **expected):
+        check(name, sessions, expected, limit, statement_tally)
+
+    half = COUNT // 2
+    names = [b"%d" % n for n in range(half)]
+    stopped = [sent(name, "#") for name in names]
+    whole = [sent(name, *"++") for name in names]
+    joined = {"delivered": half, "accepted": 2 * half, "attempts": 3 * half}
+    expect("sent again later", [stopped + whole], **joined)
+    expect("sent again in another file", [whole, stopped], **joined)
+
+    bind = pdu(9, 1)
+    refused = [bind + sent(b"a", *"+#") for _ in names]
+    chain = {"delivered": 1, "accepted": 2, "attempts": 2 * half + 2}
+    expect("refused on each connection", [refused, [sent(b"a", *"++")]], **chain)
+    replays = [sent(b"a", *"#+") for _ in names]
+    expect("refused at its start each time", [replays + [sent(b"a", *"++")]], **chain)
+
+    count = COUNT // 255
+    long = [bind + sent(b"a" * 150, *"+" * 255, total=255) for _ in range(count)]
+    stopped = [sent(name, "#", total=255) for name in names]
+    totals = {"accepted": 255 * count, "attempts": 255 * count + half}
+    expect("long texts", [long, stopped], delivered=count, failed=half, **totals)
+
+
 def stars(limit):
     """Nor may a statement in which each text has its own sender and its own starred entry."""
     every = range(COUNT)
@@ -186,4 +225,5 @@ def stars(limit):
 LIMIT = 1 + 10 * campaign()
 collisions(LIMIT)
 retries(LIMIT)
+sendings(LIMIT)
 stars(LIMIT)
