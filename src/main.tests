@@ -843,3 +843,28 @@ test "a refused repeat doesn't merge whole sendings" with scenarios {
 test "a segment that could belong to either of two texts tangles them" with scenarios {
   expect_rows("A1 T2# B1 T2", ["unresolved,2,2,4,,"])
 }
+
+test "a receipt may have spaces after its colons, and an empty field stays empty" with scenarios {
+  texts: List<Str> = [
+    "id: 26 done date: 2701071201 stat: DELIVRD err: 000",
+    "id:  27 stat: UNDELIV err: 001",
+    "id:28 stat:UNDELIV err: done date:2701071201",
+    "id:29 stat: text: DELIVRD",
+    "id: sub:30 stat:DELIVRD text: 30",
+  ]
+  var session = List<u8>()
+  for at, text in texts {
+    sequence = u32(at + 1)
+    session.append(submit_to(sequence, at + 1) + accept(sequence, (0x1a + at).hex(2)))
+    session.append(worded_receipt(text))
+  }
+
+  expected = """
+    BANK,2348030000001,mtn,delivered,1,1,1,2027-01-07 12:01,
+    BANK,2348030000002,mtn,failed,1,1,1,,UNDELIV 001
+    BANK,2348030000003,mtn,failed,1,1,1,,UNDELIV
+    BANK,2348030000004,mtn,unresolved,1,1,1,,
+    BANK,2348030000005,mtn,pending,1,1,1,,
+    """
+  expect_statement(session, [], expected)
+}
