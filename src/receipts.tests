@@ -160,3 +160,36 @@ test done_at {
   "20270107120559" => "none"
   ""               => "none"
 }
+
+table Label   | written: Str   | value: Str {
+  id          | "id:"          | "26"
+  sub         | "sub:"         | "001"
+  submit_date | "submit date:" | "2701071159"
+  done_date   | "done date:"   | "2701071205"
+  stat        | "stat:"        | "UNDELIV"
+  err         | "err:"         | "034"
+  vendor      | "smscid:"      | "9"
+  text        | "text:"        | "DELIVRD"
+}
+
+type Gap = Int where 0 <= it <= 2
+data Written { label: Label, gap: Gap, is_empty: Bool, is_upper: Bool }
+
+test "each field is read as it was written, however it's spaced" (all: List<Written>) {
+  written = all.group_by(field => field.label).values().map(repeats => repeats[0])
+  found = receipt(
+    written
+      .map(field => {
+        label = if field.is_upper { field.label.written.upper_ascii() } else { field.label.written }
+        "{label}{" ".repeat(field.gap)}{if field.is_empty { "" } else { field.label.value }}"
+      })
+      .join(" ")
+  )
+
+  before_text = written[..written.find_where(field => field.label == :text) else written.size]
+  given = before_text.filter(field => not field.is_empty).map(field => field.label)
+  expect found.id == if given.has(:id) { "26" } else { none }
+  expect found.state == if given.has(:stat) { "UNDELIV" } else { none }
+  expect found.error == if given.has(:err) { "034" } else { none }
+  expect found.done == if given.has(:done_date) { time.parse("2027-01-07T12:05:00Z") } else { none }
+}
