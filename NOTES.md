@@ -68,6 +68,9 @@
 - A receipt that quotes two different identifiers fits whatever either one does. So with a wrong
   `receipt_parameter`, one whose text isn't in the files can be credited to another.
 - Spaces around an identifier are dropped.
+- Spaces may follow `id:`, `stat:`, `err:` and `done date:`. An empty field stays empty: neither the
+  next field nor anything after `text:` is its value. Any word with a colon is taken for a field, so
+  a value that has one has to be joined to its label.
 - In a number, letter case, leading zeros and a hexadecimal 0x don't matter. It may have 78 digits.
 
 **Multipart texts**

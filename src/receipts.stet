@@ -156,25 +156,41 @@ fn parameter_id(message: Fields) -> Text? {
 
 fn text_field(text: [u8], name: Str) -> Text? {
   (before_padding, _) = text.cut(0)
-  for word in before_padding.words() {
-    (label, some(value)) = word.cut(':') else continue
+  var words = before_padding.words()
+  while words.next() is some(word) {
+    (label, some(joined)) = word.cut(':') else continue
 
     // The rest is the start of the customer's own text, which could say "stat:DELIVRD".
     if label.equals_no_case_ascii("text") { break }
-    if label.equals_no_case_ascii(name) and not value.is_empty() { return latin1(value) }
+    if label.equals_no_case_ascii(name) and value_of(joined, words) is some(value) {
+      return latin1(value)
+    }
   }
 
   none
 }
 
+// A field's value is what's joined to its colon, or else the next word, unless that begins a field.
+fn value_of(joined: [u8], take rest: ByteWordParts) -> [u8]? {
+  if not joined.is_empty() { return joined }
+  word = try rest.next()
+  begins_date = (word.equals_no_case_ascii("done") or word.equals_no_case_ascii("submit"))
+    and rest.next() is some(second)
+    and second.first_items(5).equals_no_case_ascii("date:")
+  if begins_date or word.has(':') { none } else { word }
+}
+
 // This field's name is two words, and `submit date:` has the same second one.
 fn done_date(text: [u8]) -> Moment? {
   (before_padding, _) = text.cut(0)
-  var follows_done = false
-  for word in before_padding.words() {
+  var words = before_padding.words(), follows_done = false
+  while words.next() is some(word) {
     label = word.first_items(5)
     if label.equals_no_case_ascii("text:") { break }
-    if follows_done and label.equals_no_case_ascii("date:") { return minute_of(word[5..]) }
+    if follows_done and label.equals_no_case_ascii("date:") {
+      return minute_of(try value_of(word[5..], words))
+    }
+
     follows_done = word.equals_no_case_ascii("done")
   }
 
