@@ -98,6 +98,8 @@
 - Two sendings that were each accepted in full count as two, each with its own status. So both are
   `failed` if each lost a different segment.
 - A segment that could be one text's retry, or else part of a text with other words, tangles them.
+- An opening that two texts share could be a repeat, followed by the rest of a sending that stopped.
+  So it can tangle them if one stopped just before it, or on another connection.
 - A throttled attempt is `resubmitted` if the same words went to the same phone without being
   throttled, later in that file or in any other of that carrier's. The sender has to be the same
   too, as do a segment's reference and numbers.

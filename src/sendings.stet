@@ -33,7 +33,6 @@ fn Sending.add(edit self, send: Send) {
 }
 
 fn Sending.file(self) -> Size { @sends[0].file }
-fn Sending.connection(self) -> Int { @sends[0].connection }
 fn Sending.wording(self) -> List<Piece> { @latest.map(send => send.piece) }
 fn Sending.is_whole(self) -> Bool { @latest.size == @total }
 
@@ -71,6 +70,7 @@ pub fn owners(submissions: [Submission], attempts: [Size]) -> List<Size>? {
 
   var texts = UnionFind.new()
   for linked in split.linked_sendings() {
+    // Otherwise some segment could belong to either of two texts.
     if not split.agree(linked) { return none }
     split.join(linked, edit texts)
   }
@@ -154,6 +154,12 @@ fn Split.add_connection(edit self, stretch: [Send]) -> Bool {
 
 fn Split.current(self) -> read Sending { @sendings[@sendings.size - 1] }
 
+fn Split.positions(self) -> List<Size> { List.filled_by(@sendings.size, at => at) }
+
+fn Split.share_connection(self, a: Size, b: Size) -> Bool {
+  @sendings[a].sends[0].connection == @sendings[b].sends[0].connection
+}
+
 fn Split.add(edit self, owner: Size, send: Send) {
   from send
 
@@ -207,14 +213,14 @@ fn Split.split_off(edit self, run: Replay, next: Piece) {
 
 // The rest of an unfinished sending may be among later segments, or another connection's.
 fn Split.are_finished(self) -> Bool {
-  last = @current()
-  @sendings[..@sendings.size - 1].all(each => each.is_finished())
-    and (last.is_finished() or last.connection() == @sendings[0].connection())
+  last = @sendings.size - 1
+  @sendings[..last].all(each => each.is_finished())
+    and (@sendings[last].is_finished() or @share_connection(0, last))
 }
 
 // Segments that are sent again can look like another text. They can't have, if each wording has a
-// segment that's no repeat, and there's a segment number at which they all have different words. A
-// sending that stops needn't pass that test, since it can't pass for a delivered text.
+// segment of its own, and there's a segment number at which they all have different words. A
+// sending that stops is let off, since it can't pass for a delivered text.
 fn Split.are_distinct(self) -> Bool {
   all = @sendings.map(each => each.wording())
   originals = @originals(all)
@@ -230,21 +236,45 @@ fn Split.are_distinct(self) -> Bool {
   }
 }
 
-// The sendings that are the first with some segment, which no other wording has on another
-// connection. `wordings` has each sending's.
+// The sendings with a segment that can only be theirs. They're the first to have it, and no other
+// wording has it on another connection. `wordings` has each sending's.
 fn Split.originals(self, wordings: [List<Piece>]) -> Set<Size> {
   var origins = Map<Piece, Size?>()
-  for at, sending in @sendings {
-    for piece in wordings[at] {
+  for at, wording in wordings {
+    for piece in wording {
       edit origin = origins.get_or_insert(piece, at)
       first = origin else continue
-      if @sendings[first].connection() != sending.connection() and wordings[first] != wordings[at] {
-        origin = none
+      if not @share_connection(first, at) and wordings[first] != wording { origin = none }
+    }
+  }
+
+  limits = @own_segment_limits()
+  Set.of(origins.filter_map((piece, origin) => {
+    if origin is some(at) and piece.number <= limits[at] { at } else { none }
+  }))
+}
+
+// An opening that another text has could be a repeat, followed by the rest of a sending that
+// stopped just before or on another connection. Returns each sending's last segment that can't be
+// that rest.
+fn Split.own_segment_limits(self) -> List<Int> {
+  var limits = List.filled(@sendings.size, @total)
+  stops =
+    @positions().filter(at => @sendings[at].stops()).sorted_by(at => @sendings[at].latest.size)
+  shortest = stops.first() else return limits
+  elsewhere = stops.first_where(at => not @share_connection(at, shortest))
+  for _, alike in @positions().group_by(at => @sendings[at].latest[0].piece) {
+    if @agree(alike) { continue }
+    for at in alike {
+      other = if @share_connection(at, shortest) { elsewhere } else { shortest }
+      if other is some(stop) { limits[at] = @sendings[stop].latest.size }
+      if at > 0 and @sendings[at - 1].stops() {
+        limits[at] = min(limits[at], @sendings[at - 1].latest.size)
       }
     }
   }
 
-  Set.of(origins.filter_map((_, origin) => origin))
+  limits
 }
 
 // Adds the links between connections, and returns each set of linked sendings, in order.
@@ -253,19 +283,19 @@ fn Split.linked_sendings(edit self) -> List<List<Size>> {
     for send in sending.latest {
       (first, last) = @left_over.get(send.piece) else continue
       for debtor in [first, last] {
-        if @sendings[debtor].connection() != send.connection { _ = @links.union(debtor, at) }
+        if not @share_connection(debtor, at) { _ = @links.union(debtor, at) }
       }
     }
   }
 
   labels = @links.labels(@sendings.size)
-  List.filled_by(@sendings.size, at => Size(at)).group_by(at => labels[at]).values()
+  @positions().group_by(at => labels[at]).values()
 }
 
-// Unless linked sendings have the same words, some segment could belong to either of two texts.
-fn Split.agree(self, linked: [Size]) -> Bool {
-  longest = linked.max_by(at => @sendings[at].latest.size) else return true
-  linked.all(at => @sendings[at].latest.all(send => @sendings[longest].allows(send.piece)))
+// They have the same words, as far as each goes.
+fn Split.agree(self, chosen: [Size]) -> Bool {
+  longest = chosen.max_by(at => @sendings[at].latest.size) else return true
+  chosen.all(at => @sendings[at].latest.all(send => @sendings[longest].allows(send.piece)))
 }
 
 // Joins each of the linked sendings that wasn't accepted in full to a whole one, if it finds any.

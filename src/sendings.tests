@@ -23,6 +23,9 @@ test with_stops {
   "A1 T2 B1# C1 T2"   => "A1 T2, B1#, C1 T2"
   "H1 A2 H1 B2 H1#"   => "H1 A2, H1 B2, H1#"
   "A1# A1 T2 B1 T2"   => "A1# A1 T2, B1 T2"
+  "C1# H1 A2 H1 B2"   => "C1#, H1 A2, H1 B2"
+  "A1 A2 B1# A1 B2"   => "tangled"
+  "A1 A2 A1 B2 | B1#" => "tangled"
   "A1? B1 B2"         => "tangled"
   "A1# A1 B1 B2"      => "tangled"
   "A1 B1# A2"         => "tangled"
@@ -76,6 +79,7 @@ test in_threes {
   "A1 A2# A1 A2#"                       => "A1 A2#, A1 A2#"
   "H1 H2# A3 H1 H2 B3"                  => "tangled"
   "A1 A2# A1 A2"                        => "A1 A2# A1 A2"
+  "A1 A2# A3# B1# | A1 B2 B3"           => "tangled"
   "A1 A2# B1 B2 A2 A3"                  => "tangled"
   "A1 A2# B1 B2 B3 A1 B2 B3"            => "tangled"
   "A1 B2 B3 | A1 A2# | B1 B2 B3"        => "tangled"
