@@ -1,9 +1,13 @@
 # Notes
 
 ## Open questions
-- **May one customer have a sender that another's star fits,** as with acme's `BANK*` and shop's
-  `BANKSY`? The ticket doesn't say. That sender has two customers, and choosing one could break rule
-  9, so the file is refused. For now, acme would need narrower entries, such as `BANK` and `BANK-*`.
+- **Should sendings that stop, and find no whole one, share a line?** Each has its own, as the ticket
+  says. So a three-part text that's twice refused at its second segment is two `failed` lines, which
+  each bill its first. One-part sends that find no retry make one line together.
+- **Should a refused submission count as a copy too?** Only an accepted one does. The refused ones
+  in a copied session are read as more attempts, which can tangle texts and lower the bill. They can
+  break rule 14 in one case: a log with no bind is joined to itself, and ends halfway through a
+  repeat that had merged or tangled its texts. A copied refusal can then pass for the repeat's end.
 
 ## Rules that always hold
 1. A text is never reported as delivered unless every one of its segments has a successful receipt.
@@ -51,8 +55,8 @@
   that has them is a receipt like any other, so an `id:` or a `stat:` in its text counts.
 - A receipt that comes before its only submission, in the same file, is unmatched as `too_early`. It
   may come before the reply.
-- An address is a phone number if it's nine or more digits, after an optional `+`. Two phone numbers
-  are the same if their last nine digits are.
+- An address is a phone number if it's nine or more digits, after an optional `+`. To a receipt, two
+  phone numbers are the same if their last nine digits are.
 - A receipt names another phone if the text's recipient is a phone number, neither of the receipt's
   addresses is the same as it, and at least one is a phone number that isn't the text's sender. So
   blank, masked, swapped and respelled addresses still match.
@@ -103,6 +107,7 @@
 - A throttled attempt is `resubmitted` if the same words went to the same phone without being
   throttled, later in that file or in any other of that carrier's. The sender has to be the same
   too, as do a segment's reference and numbers.
+- A retry has to spell its recipient the same way, in the report and in statements.
 
 **Problems**
 - A bad length ends its file. Other damage loses just that PDU, and a damaged submit_sm is listed as
