@@ -1,9 +1,9 @@
 # Notes
 
 ## Open questions
-- **Should sendings that stop, and find no whole one, share a line?** Each has its own, as the ticket
-  says. So a three-part text that's twice refused at its second segment is two `failed` lines, which
-  each bill its first. One-part sends that find no retry make one line together.
+- **Should sendings that stop, and find no whole one, share a line?** Each has its own, as the
+  ticket says. So a three-part text that's twice refused at its second segment is two `failed`
+  lines, which each bill its first. One-part sends that find no retry make one line together.
 - **Should a refused submission count as a copy too?** Only an accepted one does. The refused ones
   in a copied session are read as more attempts, which can tangle texts and lower the bill. They can
   break rule 14 in one case: a log with no bind is joined to itself, and ends halfway through a
@@ -95,8 +95,8 @@
   its own, the sending joins the next whole sending of the same words in its file, or else the first
   in another file. If there's none, it's a text by itself, even beside another such sending. One
   with an `ambiguous` reply joins in the same way.
-- Repeating only segments that weren't accepted, on the same connection, counts as their own retries.
-  A run that goes on, in order from segment 1, to one that was accepted is a new sending.
+- Repeating only segments that weren't accepted, on the same connection, counts as their own
+  retries. A run that goes on, in order from segment 1, to one that was accepted is a new sending.
 - A whole sending may have refused segments too, and then joins another in its turn. If that leads
   back to where it began, they all join the first that was accepted in full, if there is one.
 - Two sendings that were each accepted in full count as two, each with its own status. So both are
@@ -117,10 +117,11 @@
   the carrier's.
 - A session file that's named twice is refused.
 - An accepted submission is a copy if an earlier accepted one, in any file, has the same carrier,
-  sequence number, sender, recipient, segment, words and identifier. A copy is treated like a damaged
-  submit_sm, and its problem says where the first one is. A receipt fits both, and is credited to
-  neither. A segment's reference and total have to be the same too. Identifiers are compared as
-  they are for receipts, or as they were written if they aren't in the profile's notation.
+  sequence number, sender, recipient, segment, words and identifier. A copy is treated like a
+  damaged submit_sm, and its problem says where the first one is. A receipt fits both, and is
+  credited to neither. A segment's reference and total have to be the same too. Identifiers are
+  compared as they are for receipts, or as they were written if they aren't in the profile's
+  notation.
 - Problems are listed by file, and then by position.
 
 **Lines of a statement**

@@ -179,7 +179,7 @@ def sendings(limit):
     numbers = itertools.count()
 
     def sent(words, *replies, total=2):
-        """A sending, with + for each segment that's accepted and delivered, and # if it's rejected."""
+        """A sending. Each reply is + for accepted and delivered, or # for rejected."""
         pdus = b""
         for number, reply in enumerate(replies, 1):
             n = next(numbers)
