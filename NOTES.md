@@ -1,39 +1,32 @@
 # Notes
 
-## Open questions
-- **Should sendings that stop, and find no whole one, share a line?** Each has its own, as the
-  ticket says. So a three-part text that's twice refused at its second segment is two `failed`
-  lines, which each bill its first. One-part sends that find no retry make one line together.
-- **Should a refused submission count as a copy too?** Only an accepted one does. The refused ones
-  in a copied session are read as more attempts, which can tangle texts and lower the bill. They can
-  break rule 14 in one case: a log with no bind is joined to itself, and ends halfway through a
-  repeat that had merged or tangled its texts. A copied refusal can then pass for the repeat's end.
-
 ## Rules that always hold
-1. A text is never reported as delivered unless every one of its segments has a successful receipt.
+1. A text is `delivered`, in the report or in a statement, only if every one of its segments has a
+   successful receipt.
 2. A reply never answers a submission that was made on another connection.
 3. A receipt that fits two submissions is credited to neither.
 4. An interim status never replaces a final one, whichever arrives first.
 5. A receipt finds its text on any connection to the same carrier, in the notation that the
-   carrier's profile gives, and never finds another carrier's text.
+   carrier's profile gives. It never finds another carrier's text, and is never credited to a text
+   if it names another phone.
 6. Nothing disappears: each submission and each receipt is in the report exactly once, and damaged
    input is listed there and changes the exit code.
-7. A receipt is never credited to a text if it names another phone.
-8. Nothing that a person can type on a phone changes a text's status.
-9. A statement never shows another customer's text.
-10. Every attempt counts in exactly one line, and a customer's totals agree with its statement.
-11. A line is `delivered` only if each of its segments has a successful receipt.
-12. A text is shown and billed once, however many of its customer's entries fit it.
-13. A customers file in which no entry ends in a star gives the same answers as before stars had a
-    meaning.
-14. Giving a session twice never raises a bill.
-15. Texts that have no segment's words in common, and are sent one after another in sendings (see
-    below), get the lines that they'd get if each had its own reference.
-16. Segments of two texts are never mixed into a `delivered` line, beyond README.md's limits.
+7. Nothing that a person can type on a phone changes a text's status.
+8. A statement never shows another customer's text.
+9. Every attempt counts in exactly one line. That line is shown and billed once, however many of
+   its customer's entries fit it, and a customer's totals agree with its statement.
+10. Giving a session twice never raises a bill. README.md's limits have the one known exception, a
+    log with no bind that's joined to itself.
+11. Segments of two texts are never mixed into a `delivered` line, beyond README.md's limits.
+12. Texts that have no segment's words in common, and are sent one after another in sendings (see
+    below), get the lines that they'd get if each had its own reference. Where this clashes with
+    rule 11, that one comes first.
 
 ## Other rules
+"First", "next" and "last" go by the files' order on the command line, and then by position. Words
+are compared as the bytes that were sent, with any header.
+
 **Connections and replies**
-- A session file is SMPP 3.4, with no timestamps and no packet headers.
 - A bind or an unbind_resp inside a file begins a new connection.
 - If a sequence number is used again before it's answered, those submissions are `ambiguous`, even
   if a reply throttles one. So is each later use, until the replies have caught up.
@@ -71,43 +64,48 @@
   that says "delivered".
 - A receipt that quotes two different identifiers fits whatever either one does. So with a wrong
   `receipt_parameter`, one whose text isn't in the files can be credited to another.
-- Spaces around an identifier are dropped.
 - Spaces may follow `id:`, `stat:`, `err:` and `done date:`. An empty field stays empty: neither the
   next field nor anything after `text:` is its value. Any word with a colon is taken for a field, so
   a value that has one has to be joined to its label.
-- In a number, letter case, leading zeros and a hexadecimal 0x don't matter. It may have 78 digits.
+- If a field is given twice, the first that has a value counts. The first `done date:` counts even
+  if it's empty or invalid.
+- Spaces around an identifier are dropped. In one that's a number, letter case, leading zeros and a
+  hexadecimal 0x don't matter, and it may have 78 digits.
 
-**Multipart texts**
+**Segments and retries**
 - Segments belong together if they have the same carrier, sender, recipient, reference and total.
+  Segment 1 of 1 is a one-part send.
 - A segment that's sent more than once has arrived if any attempt did. Otherwise it's `pending` if
   any attempt is, or else `unresolved` if any is. It's `failed` only if they all failed.
-- Two texts with one reference are assumed not to be on their way to one phone at once.
-- A sending is a text's segments in order on one connection. It's whole, or it stops at a rejected
-  or throttled segment. A segment that wasn't accepted may be retried later on that connection.
-- Texts that share a reference are told apart if they were sent in such sendings, and there's a
-  segment number at which they all have different words. Whole repeats, and sendings that stop, are
-  left out of that comparison. If there's only one connection, its last text may be unfinished.
-- Otherwise they make a single message. It's `unresolved` and marked as tangled, if two segments
-  have one number and different words.
-- Any accepted segment may be sent again. So if texts A and B share a phone and a reference, and A's
-  first half and B's second follow them, all of those are `unresolved`, even if A stopped short.
-- If one of a sending's segments was refused or never answered, and wasn't accepted on a retry of
-  its own, the sending joins the next whole sending of the same words in its file, or else the first
-  in another file. If there's none, it's a text by itself, even beside another such sending. One
-  with an `ambiguous` reply joins in the same way.
-- Repeating only segments that weren't accepted, on the same connection, counts as their own
-  retries. A run that goes on, in order from segment 1, to one that was accepted is a new sending.
-- A whole sending may have refused segments too, and then joins another in its turn. If that leads
-  back to where it began, they all join the first that was accepted in full, if there is one.
-- Two sendings that were each accepted in full count as two, each with its own status. So both are
-  `failed` if each lost a different segment.
-- A segment that could be one text's retry, or else part of a text with other words, tangles them.
-- An opening that two texts share could be a repeat, followed by the rest of a sending that stopped.
-  So it can tangle them if one stopped just before it, or on another connection.
 - A throttled attempt is `resubmitted` if the same words went to the same phone without being
   throttled, later in that file or in any other of that carrier's. The sender has to be the same
   too, as do a segment's reference and numbers.
-- A retry has to spell its recipient the same way, in the report and in statements.
+
+**Texts that share a reference**
+
+Two such texts are assumed not to be on their way to one phone at once. They're sorted out in three
+steps, and the examples are in the notation of README.md's limits.
+1. *The attempts are read as sendings.* A sending is a text's segments in order on one connection.
+   It's whole, or it stops at a rejected or throttled segment. If there's only one connection, its
+   last text may be unfinished. Repeating only segments that weren't accepted, at any later time on
+   that connection, counts as their own retries (`A1# A2 A1`). A run that goes on, in order from
+   segment 1, to one that was accepted is a new sending (`A1# A2 A1 A2`).
+2. *The texts are told apart,* if they were all sent in sendings and nothing below applies.
+   Otherwise they make a single message. That's tangled if two of its segments have one number and
+   different words.
+   - There's no segment number at which they all have different words. Whole repeats, and sendings
+     that stop, are left out of that comparison.
+   - A text could be made of others' segments, since any accepted one may be sent again
+     (`A1 A2 B1 B2 A1 B2`). That includes an opening that's repeated, followed by the rest of a
+     sending that stopped just before it or on another connection (`A1 A2 B1# A1 B2`).
+   - A segment could be one text's retry, or else part of a text with other words (`A1 T2# B1 T2`).
+3. *Sendings join their retries.* One that wasn't accepted in full, even with its own retries, joins
+   the next whole sending of the same words in its file, or else the first in another file. An
+   `ambiguous` reply isn't an acceptance. The sending that it joins may join another in its turn. If
+   that leads back to where it began, they all join the first that was accepted in full, if there is
+   one. Every other sending is a text by itself, with its own status. That goes for two that were
+   each accepted in full (`A1 A2 A1 A2`), and for two that stop and find no whole one
+   (`A1 A2# A1 A2#`, of three segments).
 
 **Problems**
 - A bad length ends its file. Other damage loses just that PDU, and a damaged submit_sm is listed as
@@ -116,16 +114,9 @@
   identifier counts toward "fits two submissions". So does the one in any data_sm_resp that could be
   the carrier's.
 - A session file that's named twice is refused.
-- An accepted submission is a copy if an earlier accepted one, in any file, has the same carrier,
-  sequence number, sender, recipient, segment, words and identifier. A copy is treated like a
-  damaged submit_sm, and its problem says where the first one is. A receipt fits both, and is
-  credited to neither. A segment's reference and total have to be the same too. Identifiers are
-  compared as they are for receipts, or as they were written if they aren't in the profile's
-  notation.
 - Problems are listed by file, and then by position.
 
 **Lines of a statement**
-- "First", "next" and "last" go by the files' order on the command line, and then by position.
 - Each message is a line with its status, and the line has its throttled attempts too. A text whose
   attempts were all throttled is one line, `unsent`, even if it's tangled with another such text.
 - A one-part send that was throttled, rejected or never answered joins the next accepted one-part
@@ -133,20 +124,15 @@
   file. Those that find none make one line together. Two accepted ones are never joined. The status
   follows the rule for a segment that's sent more than once.
 - A one-part send that's `ambiguous` wasn't refused or accepted, so it has its own `unresolved` line.
-- Segment 1 of 1 is a one-part send. Words are compared as the bytes that were sent, with any header.
 - A segment arrived at the earliest valid `done date:` of the successful receipts of all its
   attempts. That's YYMMDDhhmm in 2000 to 2099, as the carrier wrote it, with no change of time zone.
   Seconds may follow, and are dropped, but have to be 00 to 59. One after `text:` isn't read.
 - A failed line's reason comes from the last unthrottled attempt at its lowest failed segment. It's
   the state and any error of that attempt's first failing receipt, or else its refusal.
-- A damaged submit_sm or a copy isn't an attempt, so it's in no line and isn't billed.
+- A damaged submit_sm isn't an attempt, so it's in no line and isn't billed.
 
 **Customers**
 - A sender's bytes are read as Latin-1, and then compared with the entries in the customers file.
-- An entry that ends in `*` fits every sender that begins with what comes before that star. Any other
-  fits just itself. An entry that's only `*` is refused. No entry fits just a sender that ends in `*`.
-- A file is refused if any sender would fit two customers' entries, even if no text has that sender.
-  The message names both customers, and gives one of those entries as such a sender.
 - A customer may have no senders, or list one twice. A customer that's named twice is refused.
   If the file has several mistakes, the message gives the first.
 - A name that begins with a hyphen has to be joined to its option, as in `--statement=-a`.
