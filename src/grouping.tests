@@ -1,27 +1,11 @@
+import ./plans
 import ./samples { of_files, of_pdus }
-import ./wire { accept, segment, submit }
+import ./wire { segment, submit }
 
-// Each word of `plan` is a segment of a text, such as A1, and all have one reference and `total`.
-// After it, ! means throttled, # rejected and ? unanswered. A | begins another connection. Returns
-// the groups' words.
+// Returns the words of each group's attempts. plans.tests has the notation.
 fn grouped(plan: Str, total: u8 = 2) -> Text {
-  var pdus = List<List<u8>>(), words = List<Text>()
-  for word in plan.words() {
-    if word == "|" {
-      pdus.push(wire.bind())
-      continue
-    }
-
-    words.push(word)
-    sequence = u32(words.size)
-    pdus.push(segment(sequence, word[1] - '0', total, word.first_bytes(2)))
-    if word.ends_with("!") { pdus.push(wire.throttle(sequence)) }
-    if word.ends_with("#") { pdus.push(wire.reject(sequence)) }
-    if word.size == 2 { pdus.push(accept(sequence, "{sequence}")) }
-  }
-
-  shown = group(of_pdus(pdus).submissions).map(each => {
-    listed = each.attempts.map(at => words[at]).join(" ")
+  shown = group(plans.submissions_of(plan, total)).map(each => {
+    listed = plans.words_at(plan, each.attempts).join(" ")
     if each.is_tangled { "tangled {listed}" } else { listed }
   })
 
@@ -33,28 +17,28 @@ fn grouped(plan: Str, total: u8 = 2) -> Text {
 test grouped {
   "A1 A2"           => "A1 A2"
   "A2 A1"           => "A2 A1"
-  "A2 | A1"         => "A2 A1"
+  "A2 / A1"         => "A2 A1"
   "A1"              => "A1"
   "A1! A2!"         => ""
   "A1! A2 A1"       => "A2 A1"
-  "A1 A2! | A2"     => "A1 A2"
-  "A1 A2? | A2"     => "A1 A2? A2"
+  "A1 A2! / A2"     => "A1 A2"
+  "A1 A2? / A2"     => "A1 A2? A2"
   "A1 A2 A2"        => "A1 A2 A2"
   "A1 A2 A1 A2"     => "A1 A2, A1 A2"
   "A1 A2 B1 B2"     => "A1 A2, B1 B2"
-  "A1 A2 | B1 B2"   => "A1 A2, B1 B2"
+  "A1 A2 / B1 B2"   => "A1 A2, B1 B2"
   "A1 A2 B1"        => "A1 A2, B1"
   "A1 A2! B1 B2 A2" => "A1 A2, B1 B2"
   "A1 A2! B1! B2"   => "A1, B2"
   "A1 B1 A2 B2"     => "tangled A1 B1 A2 B2"
   "A1 A2! B1 A2"    => "tangled A1 B1 A2"
   "A1 B1! B2"       => "tangled A1 B2"
-  "A1 B2 | A2 B1"   => "tangled A1 B2 A2 B1"
-  "A1 B2 | B1"      => "tangled A1 B2 B1"
+  "A1 B2 / A2 B1"   => "tangled A1 B2 A2 B1"
+  "A1 B2 / B1"      => "tangled A1 B2 B1"
   "A1! A2 A1 B1 B2" => "A2 A1, B1 B2"
   "A1 A2# B1 B2 A2" => "A1 A2# A2, B1 B2"
   "A1 A2? B1 B2 A2" => "A1 A2? A2, B1 B2"
-  "B1 A2 | A1 A2!"  => "tangled B1 A2 A1"
+  "B1 A2 / A1 A2!"  => "tangled B1 A2 A1"
   "A1 A2 A1"        => "A1 A2 A1"
   "A1 A2 A1#"       => "A1 A2, A1#"
   "A1 A2 B1 B2 A1"  => "tangled A1 A2 B1 B2 A1"
@@ -69,7 +53,7 @@ test grouped_in_threes {
   "A1 A2 A3 B1 B2 B3"     => "A1 A2 A3, B1 B2 B3"
   "A1 A2! A3 B1 B2 B3 A2" => "A1 A3 A2, B1 B2 B3"
   "A1 A2 A3! B1 B2 A3"    => "tangled A1 A2 B1 B2 A3"
-  "A1 A2 | B1 B2 B3"      => "tangled A1 A2 B1 B2 B3"
+  "A1 A2 / B1 B2 B3"      => "tangled A1 A2 B1 B2 B3"
 }
 
 type Link = Int where 0 <= it <= 2
@@ -96,7 +80,7 @@ fn plan_for(texts: Texts) -> Text {
     }
   }
 
-  [0, 1, 2].map(link => links[link] + late[link]).join("| ")
+  [0, 1, 2].map(link => links[link] + late[link]).join("/ ")
 }
 
 test "segments of two texts are only ever together in a tangled group" (texts: Texts) {
@@ -125,7 +109,7 @@ test "whichever segments are sent again, each group is one whole text or is tang
     links[repeat.link].add("{"ABC"[at..at + 1]}{repeat.segment % total + 1} ")
   }
 
-  for shown in grouped(links.join("| "), total).split(',') {
+  for shown in grouped(links.join("/ "), total).split(',') {
     if shown.contains("tangled") {
       expect texts.size > 1
     } else {

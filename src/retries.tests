@@ -1,40 +1,24 @@
-import ./samples { of_files, of_pdus }
+import ./plans
+import ./samples { of_pdus }
 import ./wire { accept, reject, segment, submit, throttle }
 
-// Each word of `plan` is a send, whose first letter is its words. After it, ! means throttled, #
-// rejected and ? unanswered. A | begins another file. Returns the texts' words.
-fn joined(plan: Str) -> Text {
-  var files = List<List<u8>>(), words = List<Text>()
-  for file in plan.split('|') {
-    var bytes = List<u8>()
-    for word in file.words() {
-      words.push(word)
-      sequence = u32(words.size)
-      bytes.append(submit(sequence, word.first_bytes(1)))
-      if word.ends_with("!") { bytes.append(throttle(sequence)) }
-      if word.ends_with("#") { bytes.append(reject(sequence)) }
-      if word.size == 2 { bytes.append(accept(sequence, "{sequence}")) }
-    }
-
-    files.push(bytes)
-  }
-
-  texts = one_part_texts(of_files(files).submissions).sorted_by(text => text.attempts[0])
-  texts.map(text => text.attempts.map(at => words[at]).join(" ")).join(", ")
+// Returns the positions of each text's attempts. plans.tests has the notation.
+fn joined(plan: Str) -> List<List<Size>> {
+  one_part_texts(plans.submissions_of(plan, total: 1)).map(text => text.attempts).sorted()
 }
 
 test joined {
-  "A1! A2# A3? A4"      => "A1! A2# A3? A4"
-  "A1 A2"               => "A1, A2"
-  "A1# B1"              => "A1#, B1"
-  "A1# A2 A3# A4"       => "A1# A2, A3# A4"
-  "A1 A2# A3!"          => "A1, A2# A3!"
-  "A1# | A2? | A3!"     => "A1# A2? A3!"
-  "A1 A2 | A3#"         => "A1 A3#, A2"
-  "A1 | A2# A3"         => "A1, A2# A3"
-  "A1 | A2 A3# | A4"    => "A1 A3#, A2, A4"
-  "A1 A2# | A3 A4 | A5" => "A1, A2# A3, A4, A5"
-  "A1 A2# | A3#"        => "A1 A3#, A2#"
+  "A1! A1# A1? A1"      => [[0, 1, 2, 3]]
+  "A1 A1"               => [[0], [1]]
+  "A1# B1"              => [[0], [1]]
+  "A1# A1 A1# A1"       => [[0, 1], [2, 3]]
+  "A1 A1# A1!"          => [[0], [1, 2]]
+  "A1# | A1? | A1!"     => [[0, 1, 2]]
+  "A1 A1 | A1#"         => [[0, 2], [1]]
+  "A1 | A1# A1"         => [[0], [1, 2]]
+  "A1 | A1 A1# | A1"    => [[0, 2], [1], [3]]
+  "A1 A1# | A1 A1 | A1" => [[0], [1, 2], [3], [4]]
+  "A1 A1# | A1#"        => [[0, 2], [1]]
 }
 
 fn attempts_in(pdus: [List<u8>]) -> List<List<Size>> {

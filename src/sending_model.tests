@@ -201,10 +201,9 @@ test "whichever segments are sent again, a delivered line has just one text's" (
   repeats: Repeats,
 ) {
   words = spelled_with_repeats(sendings_of(plan, total), total, repeats)
-  letters = words.words().map(word => word[0]).filter(letter => letter.is_letter())
   for line in lines.of(of_files(plans.sessions(words, total))) {
     if line.fate == :sent(:delivered) {
-      expect Set.of(line.group.attempts.map(at => letters[at])).size == 1
+      expect Set.of(plans.words_at(words, line.group.attempts).map(word => word[0])).size == 1
     }
   }
 }

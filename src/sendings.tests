@@ -1,13 +1,11 @@
 import ./grouping
 import ./plans
-import ./samples { of_files }
 
 // Returns the words of each text's attempts. plans.tests has the notation.
 fn texts(plan: Str, total: u8 = 2) -> Text {
-  words = plan.words().filter(word => word is not "|" | "/")
-  groups = grouping.group_with_throttled(of_files(plans.sessions(plan, total)).submissions)
+  groups = grouping.group_with_throttled(plans.submissions_of(plan, total))
   shown = groups.sorted_by(group => group.attempts[0]).map(group => {
-    if group.is_tangled { "tangled" } else { group.attempts.map(at => words[at]).join(" ") }
+    if group.is_tangled { "tangled" } else { plans.words_at(plan, group.attempts).join(" ") }
   })
 
   shown.join(", ")
@@ -15,7 +13,6 @@ fn texts(plan: Str, total: u8 = 2) -> Text {
 
 fn with_stops(plan: Str) -> Text { texts(plan) }
 
-// T2 is an ending that two texts share, and H1 an opening.
 test with_stops {
   "A1# B1! C1#"       => "A1#, B1!, C1#"
   "A1# B1# A1#"       => "A1# A1#, B1#"

@@ -40,7 +40,7 @@ fn Send.encode(self, id: u32) -> List<u8> {
 
   reply: List<u8> = match @reply {
     :throttled => wire.throttle(id)
-    :rejected(digit) => wire.pdu(0x8000_0004, id, status: u32(digit + 1))
+    :rejected(digit) => wire.reject(id, u32(digit + 1))
     :unanswered => []
     :accepted(_) => wire.accept(id, "{id}")
   }

@@ -70,7 +70,11 @@ pub fn segment(
 
 pub fn accept(sequence: u32, id: Str) -> List<u8> { pdu(0x8000_0004, sequence, concat([id, [0]])) }
 pub fn throttle(sequence: u32) -> List<u8> { pdu(0x8000_0004, sequence, status: 0x58) }
-pub fn reject(sequence: u32) -> List<u8> { pdu(0x8000_0004, sequence, status: 0x0b) }
+
+pub fn reject(sequence: u32, status: u32 = 0x0b) -> List<u8> {
+  pdu(0x8000_0004, sequence, status: status)
+}
+
 pub fn nack(sequence: u32, status: u32) -> List<u8> { pdu(0x8000_0000, sequence, status: status) }
 
 // A receipt and our reply to it.
