@@ -1,5 +1,4 @@
-import ./profiles
-import ./samples { of_files }
+import ./samples { Session, of_files, of_sessions }
 import ./traffic { Traffic }
 import ./wire { accept, reject, segment, submit, throttle }
 
@@ -26,13 +25,9 @@ test "a send that differs in any way isn't a copy" {
 }
 
 test "a send on another carrier isn't a copy" {
-  carriers = profiles.parse(
-    `{"a": {"reply": "hex", "receipt": "hex"}, "b": {"reply": "hex", "receipt": "hex"}}`
-  )
-  var seen = Traffic {}
-  session = submit(1) + accept(1, each("1", "x"))
-  for carrier in carriers { seen.add_file("f", carrier, session) }
-  expect find(seen.submissions).is_empty()
+  bytes = submit(1) + accept(1, each("1", "x"))
+  seen = of_sessions([Session { carrier: "glo", bytes }, Session { carrier: "mtn", bytes }])
+  expect seen.attempts() == 2
 }
 
 test "only a send that was accepted is a copy, or has one" {

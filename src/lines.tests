@@ -1,7 +1,6 @@
 import time
-import ./samples { of_files, of_pdus }
+import ./samples { Session, of_files, of_pdus, of_sessions }
 import ./wire { accept, receipt, reject, segment, submit, throttle, worded_receipt }
-import ./profiles
 
 fn only_line(pdus: [List<u8>]) -> Line {
   [found] = of(of_pdus(pdus)) else panic("there's one text")
@@ -53,14 +52,12 @@ test "a throttled attempt gives its line's place in the order" {
 }
 
 test "a refused send doesn't join a retry on another carrier" {
-  carriers = profiles.parse(
-    `{"a": {"reply": "hex", "receipt": "hex"}, "b": {"reply": "hex", "receipt": "hex"}}`
-  )
-  var seen = Traffic {}
-  seen.add_file("first", carriers[0], submit(1) + reject(1))
-  seen.add_file("second", carriers[1], submit(1) + accept(1, "1"))
+  seen = of_sessions([
+    Session { carrier: "glo", bytes: submit(1) + reject(1) },
+    Session { carrier: "mtn", bytes: submit(1) + accept(1, "1") },
+  ])
   expect of(seen).map(each => (each.carrier, each.fate))
-    == [("a", :sent(:failed)), ("b", :sent(:pending))]
+    == [("glo", :sent(:failed)), ("mtn", :sent(:pending))]
 }
 
 fn dated(id: Int, minute: Str, state: Str = "DELIVRD") -> List<u8> {

@@ -1,8 +1,6 @@
 // Compares the whole report with what's known to have happened, on generated sessions.
-import ./profiles
 import ./report { Entry }
-import ./samples { entries_of }
-import ./traffic { Traffic }
+import ./samples { Session, entries_of, of_files, of_sessions }
 import ./wire
 
 // These are few, so that they often collide. 0x10 and 16 are one identifier, and 10 is another.
@@ -243,17 +241,16 @@ fn status_of(sent: Sent, states: [State], is_disputed: Bool) -> Text {
   if states.has(:undeliv) or sent.replies == [:reject] { "failed" } else { "pending" }
 }
 
-fn actual(files: [File]) -> List<Text> {
-  carriers = profiles.parse(
-    `{"mtn": {"reply": "hex", "receipt": "decimal"}, "glo": {"reply": "decimal", "receipt": "hex"}}`
-  )
-  var seen = Traffic {}, words = List<Text>()
-  for file in files {
-    seen.add_file("f", carriers[if file.is_mtn { 0 } else { 1 }], file.encode())
-  }
+const profiles_json =
+  `{"mtn": {"reply": "hex", "receipt": "decimal"}, "glo": {"reply": "decimal", "receipt": "hex"}}`
 
-  seen.set_copies_aside()
-  for entry in entries_of(seen) {
+fn File.session(self) -> Session {
+  Session { carrier: if @is_mtn { "mtn" } else { "glo" }, bytes: @encode() }
+}
+
+fn actual(files: [File]) -> List<Text> {
+  var words = List<Text>()
+  for entry in entries_of(of_sessions(files.map(file => file.session()), profiles_json)) {
     match entry {
       :message(it) => words.push("{it.status.name} {it.submissions.sum(one => one.receipts.size)}")
       :throttled(_) => words.push("throttled 0")
@@ -301,10 +298,7 @@ fn entries_for(texts: [(Segment, Segment)]) -> List<Entry> {
     }
   }
 
-  carriers = profiles.parse(`{"glo": {"reply": "decimal", "receipt": "decimal"}}`)
-  var seen = Traffic {}
-  for bytes in links { seen.add_file("f", carriers[0], bytes) }
-  entries_of(seen)
+  entries_of(of_files(links))
 }
 
 fn delivered_texts(texts: [(Segment, Segment)]) -> List<List<Int>> {
