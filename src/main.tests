@@ -125,22 +125,20 @@ test "the listing explains a receipt that's older than the text with its identif
   })
 }
 
-// Runs the tool on two of mtn's sessions, which are named a and b.
-fn run_on(a: [u8], b: [u8] = [], options: Str = "") -> CommandResult {
-  write_file("a", a)
-  write_file("b", b)
-  run_command("{options} -p p.json -c mtn a b")
+// Runs the tool on one carrier's sessions, which it names a, b, c and so on.
+fn run_on(sessions: [List<u8>], options: Str = "", carrier: Str = "mtn") -> CommandResult {
+  names = List.filled_by(sessions.size, at => "{Char(u8('a' + at))}")
+  for at, session in sessions { write_file(names[at], session) }
+  run_command("{options} -p p.json -c {carrier} {names.join(" ")}")
 }
 
 test "another phone's receipt neither delivers a text nor fails it" with scenarios {
-  sent = concat([
-    submit(1, to: "2348030000001") + accept(1, "1A"),
-    submit(2, to: "2348030000002") + accept(2, "1B"),
-  ])
+  sent =
+    concat([submit(1, to: phone(1)) + accept(1, "1A"), submit(2, to: phone(2)) + accept(2, "1B")])
   received = concat([
-    receipt("26", source: "2348030000007"),
+    receipt("26", source: phone(7)),
     receipt("27", "UNDELIV", source: "BANK", destination: "+2348030000008"),
-    receipt("27", source: "2348030000002"),
+    receipt("27", source: phone(2)),
   ])
   expected = """
     Messages
@@ -157,7 +155,7 @@ test "another phone's receipt neither delivers a text nor fails it" with scenari
     2 messages: 1 delivered, 1 pending, 0 incomplete, 0 unresolved, 0 failed
     """
   with_tool(() => {
-    expect run_on(sent, received) == CommandResult { stdout: "{expected}\n" }
+    expect run_on([sent, received]) == CommandResult { stdout: "{expected}\n" }
   })
 }
 
@@ -170,7 +168,7 @@ test "another phone's receipt doesn't complete a multipart text" with scenarios 
     + `"receipt":{"at":{"file":"a","offset":383},"id":"27","state":"DELIVRD","error":"000"},`
     + `"fits":[{"file":"a","offset":99}]}`
   with_tool(() => {
-    report = run_on(session, options: "--json").stdout
+    report = run_on([session], "--json").stdout
     expect report.starts_with(`{"kind":"message","status":"pending",`)
     expect report.lines()[1..] == [unmatched]
   })
@@ -186,20 +184,19 @@ test "respelled, swapped, blank and masked addresses still match" with scenarios
     ("BANK", "32811", "2348030000006", "BANK"),
   )
   with_tool(() => {
-    expect run_on(
-      submit(1, to: to, sender: sender) + accept(1, "1A"),
-      receipt("26", source: source, destination: destination),
-    ).stdout.ends_with("1 message: 1 delivered, 0 pending, 0 incomplete, 0 unresolved, 0 failed\n")
+    sent = submit(1, to: to, sender: sender) + accept(1, "1A")
+    expect run_on([sent, receipt("26", source: source, destination: destination)]).stdout
+      .ends_with("1 message: 1 delivered, 0 pending, 0 incomplete, 0 unresolved, 0 failed\n")
   })
 }
 
 test "a receipt's other reasons come before the phone that it names" with scenarios {
   session = concat([
-    receipt("27", source: "2348030000007"),
-    submit(1, to: "2348030000001") + accept(1, "1A"),
-    submit(2, to: "2348030000002") + accept(2, "1A"),
-    submit(3, to: "2348030000003") + accept(3, "1B"),
-    receipt("26", source: "2348030000001"),
+    receipt("27", source: phone(7)),
+    submit(1, to: phone(1)) + accept(1, "1A"),
+    submit(2, to: phone(2)) + accept(2, "1A"),
+    submit(3, to: phone(3)) + accept(3, "1B"),
+    receipt("26", source: phone(1)),
   ])
   expected = """
     Messages
@@ -217,7 +214,7 @@ test "a receipt's other reasons come before the phone that it names" with scenar
     3 messages: 0 delivered, 1 pending, 0 incomplete, 2 unresolved, 0 failed
     """
   with_tool(() => {
-    expect run_on(session) == CommandResult { stdout: "{expected}\n" }
+    expect run_on([session]) == CommandResult { stdout: "{expected}\n" }
   })
 }
 
@@ -242,7 +239,7 @@ test "a deliver_sm with both parameters is a receipt, whatever its esm_class" wi
     2 messages: 1 delivered, 0 pending, 0 incomplete, 0 unresolved, 1 failed
     """
   with_tool(() => {
-    expect run_on(sent, received) == CommandResult { stdout: "{expected}\n" }
+    expect run_on([sent, received]) == CommandResult { stdout: "{expected}\n" }
   })
 }
 
@@ -265,7 +262,7 @@ test "a text that only reads like a receipt is a problem, and isn't credited" wi
     1 message: 0 delivered, 1 pending, 0 incomplete, 0 unresolved, 0 failed
     """
   with_tool(() => {
-    expect run_on(session) == CommandResult {
+    expect run_on([session]) == CommandResult {
       exit_code: 1,
       stdout: "{expected}\n",
       stderr: "receipt-matcher: the sessions have 2 problems, listed in the report\n",
@@ -289,16 +286,16 @@ test "the carrier's refusal of our own reply doesn't fail a text that it accepts
     1 message: 1 delivered, 0 pending, 0 incomplete, 0 unresolved, 0 failed
     """
   with_tool(() => {
-    expect run_on(session) == CommandResult { stdout: "{expected}\n" }
+    expect run_on([session]) == CommandResult { stdout: "{expected}\n" }
   })
 }
 
 test "a generic_nack stands only if its number is used again before a reply" with scenarios {
   session = concat([
-    submit(5, to: "2348030000001") + nack(5, 2),
-    submit(5, to: "2348030000002") + accept(5, "1A"),
-    submit(6, to: "2348030000003") + nack(6, 0x58) + accept(6, "1B"),
-    receipt("26", source: "2348030000002"),
+    submit(5, to: phone(1)) + nack(5, 2),
+    submit(5, to: phone(2)) + accept(5, "1A"),
+    submit(6, to: phone(3)) + nack(6, 0x58) + accept(6, "1B"),
+    receipt("26", source: phone(2)),
   ])
   expected = """
     Messages
@@ -313,7 +310,7 @@ test "a generic_nack stands only if its number is used again before a reply" wit
     3 messages: 1 delivered, 1 pending, 0 incomplete, 0 unresolved, 1 failed
     """
   with_tool(() => {
-    expect run_on(session) == CommandResult { stdout: "{expected}\n" }
+    expect run_on([session]) == CommandResult { stdout: "{expected}\n" }
   })
 }
 
@@ -402,36 +399,33 @@ test "a reader that goes away ends the tool with 141" with scenarios {
   })
 }
 
-// The rest is about statements.
 const heading = "sender,recipient,carrier,status,segments,accepted,attempts,done,reason\n"
 
 fn phone(number: Int) -> Text { "234803000000{number}" }
 
-fn submit_to(sequence: u32, number: Int, sender: Str = "BANK", text: Str = "Hi") -> List<u8> {
-  submit(sequence, text, phone(number), sender)
-}
-
-fn reject_with(sequence: u32, status: u32) -> List<u8> {
-  wire.pdu(0x8000_0004, sequence, status: status)
-}
-
-fn expect_statement(a: [u8], b: [u8], expected: Str, customers_file: Str = customers_json) {
+// Expects these lines in acme's statement, after the heading.
+fn expect_statement(
+  sessions: [List<u8>],
+  expected: Str,
+  customers_file: Str = customers_json,
+  carrier: Str = "mtn",
+) {
   with_tool(() => {
     write_file("c.json", customers_file)
-    expect run_on(a, b, "--customers c.json --statement acme")
+    expect run_on(sessions, "--customers c.json --statement acme", carrier)
       == CommandResult { stdout: "{heading}{expected}\n" }
   })
 }
 
 fn mixed_sends() -> List<u8> {
   concat([
-    submit_to(1, 1) + accept(1, "1A"),
-    submit_to(2, 2, "SHOP", "Sale") + accept(2, "1B"),
-    submit_to(3, 3, "ACME") + accept(3, "1C"),
-    submit_to(4, 4) + reject(4),
-    submit_to(5, 5, "bank") + accept(5, "1D"),
-    submit_to(6, 6, "PROMO", "Win") + throttle(6),
-    submit_to(7, 7) + accept(7, "1E"),
+    submit(1, to: phone(1)) + accept(1, "1A"),
+    submit(2, "Sale", phone(2), "SHOP") + accept(2, "1B"),
+    submit(3, to: phone(3), sender: "ACME") + accept(3, "1C"),
+    submit(4, to: phone(4)) + reject(4),
+    submit(5, to: phone(5), sender: "bank") + accept(5, "1D"),
+    submit(6, "Win", phone(6), "PROMO") + throttle(6),
+    submit(7, to: phone(7)) + accept(7, "1E"),
   ])
 }
 
@@ -460,23 +454,28 @@ const mixed_totals = """
   """
 
 test "a statement has just its customer's texts" with scenarios {
-  expect_statement(mixed_sends(), mixed_receipts(), acme_lines)
+  expect_statement([mixed_sends(), mixed_receipts()], acme_lines)
 }
 
 test "the totals have every customer, and each sender without one" with scenarios {
   with_tool(() => {
-    expect run_on(mixed_sends(), mixed_receipts(), "--customers c.json")
+    expect run_on([mixed_sends(), mixed_receipts()], "--customers c.json")
       == CommandResult { stdout: "{mixed_totals}\n" }
   })
 }
 
 test "a refused send joins the next accepted one, and those that find none join up" with scenarios {
   session = concat([
-    submit_to(1, 1) + throttle(1) + submit_to(2, 2) + accept(2, "1A"),
-    submit_to(3, 1) + reject_with(3, 0x14) + submit_to(4, 1) + accept(4, "1B"),
-    submit_to(5, 2) + accept(5, "1C") + submit_to(6, 2) + reject_with(6, 0x14),
-    submit_to(7, 2) + reject_with(7, 0x45) + submit_to(8, 2) + throttle(8),
-    submit_to(9, 3) + reject_with(9, 0x14) + submit_to(10, 3, text: "Bye") + accept(10, "1D"),
+    submit(1, to: phone(1)) + throttle(1),
+    submit(2, to: phone(2)) + accept(2, "1A"),
+    submit(3, to: phone(1)) + reject(3, 0x14),
+    submit(4, to: phone(1)) + accept(4, "1B"),
+    submit(5, to: phone(2)) + accept(5, "1C"),
+    submit(6, to: phone(2)) + reject(6, 0x14),
+    submit(7, to: phone(2)) + reject(7, 0x45),
+    submit(8, to: phone(2)) + throttle(8),
+    submit(9, to: phone(3)) + reject(9, 0x14),
+    submit(10, "Bye", phone(3)) + accept(10, "1D"),
     worded_receipt("id:27 done date:2701071205 stat:DELIVRD"),
     worded_receipt("id:26 done date:2701071206 stat:DELIVRD"),
   ])
@@ -488,15 +487,20 @@ test "a refused send joins the next accepted one, and those that find none join 
     BANK,2348030000003,mtn,failed,1,0,1,,rejected 0x14
     BANK,2348030000003,mtn,pending,1,1,1,,
     """
-  expect_statement(session, [], expected)
+  expect_statement([session], expected)
 }
 
 test "a send joins its retry in another file, and may have arrived if unanswered" with scenarios {
-  first = concat([submit_to(1, 1), submit_to(2, 2), submit_to(3, 3), submit_to(4, 4)])
+  first = concat([
+    submit(1, to: phone(1)),
+    submit(2, to: phone(2)),
+    submit(3, to: phone(3)),
+    submit(4, to: phone(4)),
+  ])
   second = concat([
-    submit_to(1, 3) + accept(1, "1C"),
-    submit_to(2, 2) + accept(2, "1B"),
-    submit_to(3, 1) + accept(3, "1A"),
+    submit(1, to: phone(3)) + accept(1, "1C"),
+    submit(2, to: phone(2)) + accept(2, "1B"),
+    submit(3, to: phone(1)) + accept(3, "1A"),
     worded_receipt("id:26 done date:270107120559 stat:DELIVRD"),
     worded_receipt("id:27 done date:2701071206 stat:UNDELIV err:001"),
     worded_receipt("id:28 done date:2701081206 stat:EXPIRED"),
@@ -507,23 +511,24 @@ test "a send joins its retry in another file, and may have arrived if unanswered
     BANK,2348030000003,mtn,failed,1,1,2,,EXPIRED
     BANK,2348030000004,mtn,unresolved,1,0,1,,
     """
-  expect_statement(first + reject_with(3, 0x14), second, expected)
-}
-
-// Each phone's text has its own reference.
-fn part_to(sequence: u32, text: u8, number: u8, total: u8) -> List<u8> {
-  segment(sequence, number, total, "part {number}", reference: text, to: phone(text))
+  expect_statement([first + reject(3, 0x14), second], expected)
 }
 
 test "a multipart text is one line, with all of its attempts" with scenarios {
   sent = concat([
-    part_to(1, 1, 1, 2) + accept(1, "1A") + part_to(2, 1, 2, 2) + throttle(2),
-    part_to(3, 1, 2, 2) + accept(3, "1B") + part_to(4, 1, 2, 2) + accept(4, "1C"),
-    part_to(5, 2, 1, 2) + throttle(5) + part_to(6, 2, 2, 2) + throttle(6),
-    part_to(7, 3, 1, 3) + accept(7, "1D") + part_to(8, 3, 2, 3) + accept(8, "1E"),
-    part_to(9, 3, 3, 3) + reject_with(9, 0x45),
-    part_to(10, 4, 1, 2) + accept(10, "1F") + part_to(11, 4, 2, 2) + throttle(11),
-    part_to(12, 5, 1, 2) + accept(12, "20") + part_to(14, 5, 2, 2) + accept(14, "21"),
+    segment(1, 1, 2, to: phone(1)) + accept(1, "1A"),
+    segment(2, 2, 2, to: phone(1)) + throttle(2),
+    segment(3, 2, 2, to: phone(1)) + accept(3, "1B"),
+    segment(4, 2, 2, to: phone(1)) + accept(4, "1C"),
+    segment(5, 1, 2, to: phone(2)) + throttle(5),
+    segment(6, 2, 2, to: phone(2)) + throttle(6),
+    segment(7, 1, 3, to: phone(3)) + accept(7, "1D"),
+    segment(8, 2, 3, to: phone(3)) + accept(8, "1E"),
+    segment(9, 3, 3, to: phone(3)) + reject(9, 0x45),
+    segment(10, 1, 2, to: phone(4)) + accept(10, "1F"),
+    segment(11, 2, 2, to: phone(4)) + throttle(11),
+    segment(12, 1, 2, to: phone(5)) + accept(12, "20"),
+    segment(14, 2, 2, to: phone(5)) + accept(14, "21"),
   ])
   received = concat([
     worded_receipt("id:26 done date:2612312359 stat:DELIVRD"),
@@ -543,18 +548,19 @@ test "a multipart text is one line, with all of its attempts" with scenarios {
     BANK,2348030000004,mtn,incomplete,2,1,2,,
     BANK,2348030000005,mtn,delivered,2,2,2,,
     """
-  expect_statement(sent, received, expected)
+  expect_statement([sent, received], expected)
 }
 
 test "another customer's text can dispute a receipt, and problems exit with 1" with scenarios {
   session = concat([
-    submit_to(1, 1, `A,"B"`) + accept(1, "1A") + submit_to(2, 2, "SHOP", "Sale") + accept(2, "1A"),
+    submit(1, to: phone(1), sender: `A,"B"`) + accept(1, "1A"),
+    submit(2, "Sale", phone(2), "SHOP") + accept(2, "1A"),
     worded_receipt("id:26 done date:2701071205 stat:DELIVRD"),
     [0, 0, 0],
   ])
   with_tool(() => {
     write_file("c.json", `{"acme": ["A,\"B\""], "shop": ["SHOP"]}`)
-    expect run_on(session, options: "--customers c.json --statement acme") == CommandResult {
+    expect run_on([session], "--customers c.json --statement acme") == CommandResult {
       exit_code: 1,
       stdout: "{heading}\"A,\"\"B\"\"\",2348030000001,mtn,unresolved,1,1,1,,\n",
       stderr: "receipt-matcher: the sessions have 1 problem, listed in the report\n",
@@ -583,7 +589,7 @@ test "a bad customers file exits with 2, and the message has the name or sender"
   )
   with_tool(() => {
     write_file("c.json", source)
-    expect run_on(mixed_sends(), options: "--customers c.json {each("", "--save out")}")
+    expect run_on([mixed_sends()], "--customers c.json {each("", "--save out")}")
       == refused("c.json: {message}")
     expect read_file("out/acme.csv") is none and read_file("acme.csv") is none
   })
@@ -602,14 +608,14 @@ test "options that don't fit the customers exit with 2" with scenarios {
     ("--customers x", `"x": no such file or folder`),
   )
   with_tool(() => {
-    expect run_on(mixed_sends(), options: options) == refused(message)
+    expect run_on([mixed_sends()], options) == refused(message)
     expect read_file("out/acme.csv") is none
   })
 }
 
 test "--save writes each customer's statement just as it's printed" with scenarios {
   with_tool(() => {
-    expect run_on(mixed_sends(), mixed_receipts(), "--customers c.json --save out")
+    expect run_on([mixed_sends(), mixed_receipts()], "--customers c.json --save out")
       == CommandResult { stdout: "{mixed_totals}\n" }
     expect read_file("out/acme.csv") == "{heading}{acme_lines}\n"
     expect read_file("out/idle-1.csv") == heading
@@ -625,7 +631,7 @@ test "--save replaces every statement, even beside --statement or a problem" wit
     write_file("out/acme.csv", "old")
     write_file("out/former.csv", "old")
     options = "--customers c.json --save out --statement idle-1"
-    run = run_on(mixed_sends(), mixed_receipts() + [0], options)
+    run = run_on([mixed_sends(), mixed_receipts() + [0]], options)
     expect run.exit_code == 1 and run.stdout == heading
     expect read_file("out/acme.csv") == "{heading}{acme_lines}\n"
     expect read_file("out/former.csv") == "old"
@@ -635,7 +641,7 @@ test "--save replaces every statement, even beside --statement or a problem" wit
 test "a statement that can't be saved exits with 3" with scenarios {
   with_tool(() => {
     if each(true, false) { write_file("out", "") } else { write_file("out/shop.csv/inside", "") }
-    run = run_on(mixed_sends(), options: "--customers c.json --save out")
+    run = run_on([mixed_sends()], "--customers c.json --save out")
     expect run.exit_code == 3 and run.stdout == ""
     expect run.stderr.starts_with(`receipt-matcher: the statements weren't all saved: "out`)
   })
@@ -659,25 +665,23 @@ test "two runs that save at once leave one's statement whole" with scenarios {
 
 fn similar_sends() -> List<u8> {
   concat([
-    submit_to(1, 1, "BANKNG") + accept(1, "1A"),
-    submit_to(2, 2, "BANK") + accept(2, "1B"),
-    submit_to(3, 3, "SHOP") + accept(3, "1C"),
-    submit_to(4, 4, "BANK-OTP") + accept(4, "1D"),
-    submit_to(5, 5, "bank") + accept(5, "1E"),
-    submit_to(6, 6, "MYBANK") + throttle(6),
-    submit_to(7, 7, "BAN") + accept(7, "1F"),
-    submit_to(8, 8, "SHOP2") + reject(8),
+    submit(1, to: phone(1), sender: "BANKNG") + accept(1, "1A"),
+    submit(2, to: phone(2), sender: "BANK") + accept(2, "1B"),
+    submit(3, to: phone(3), sender: "SHOP") + accept(3, "1C"),
+    submit(4, to: phone(4), sender: "BANK-OTP") + accept(4, "1D"),
+    submit(5, to: phone(5), sender: "bank") + accept(5, "1E"),
+    submit(6, to: phone(6), sender: "MYBANK") + throttle(6),
+    submit(7, to: phone(7), sender: "BAN") + accept(7, "1F"),
+    submit(8, to: phone(8), sender: "SHOP2") + reject(8),
   ])
 }
 
-fn run_on_similar(customers_file: Str, options: Str = "") -> CommandResult {
-  received = concat([
+fn similar_receipts() -> List<u8> {
+  concat([
     worded_receipt("id:27 done date:2701071205 stat:DELIVRD err:000"),
     worded_receipt("id:28 done date:2701071205 stat:DELIVRD err:000"),
     worded_receipt("id:29 done date:2701071205 stat:UNDELIV err:001"),
   ])
-  write_file("c.json", customers_file)
-  run_on(similar_sends(), received, "--customers c.json {options}")
 }
 
 const starred_lines = """
@@ -689,10 +693,7 @@ const starred_lines = """
 test "a statement has each text that a star fits, once, in order and as it was sent"
     with scenarios {
   source = each(`{"acme": ["BANK*"], "shop": ["SHOP"]}`, `{"acme": ["BANK-*", "BANK", "BANK*"]}`)
-  with_tool(() => {
-    expect run_on_similar(source, "--statement acme")
-      == CommandResult { stdout: "{heading}{starred_lines}\n" }
-  })
+  expect_statement([similar_sends(), similar_receipts()], starred_lines, source)
 }
 
 test "senders that a star fits are totaled and saved as their customer's" with scenarios {
@@ -707,7 +708,8 @@ test "senders that a star fits are totaled and saved as their customer's" with s
     (bank),1,0,1,0,0,0,0,1
     """
   with_tool(() => {
-    expect run_on_similar(`{"shop": ["SHOP"], "acme": ["BANK*"], "idle": ["ZED*"]}`, "--save out")
+    write_file("c.json", `{"shop": ["SHOP"], "acme": ["BANK*"], "idle": ["ZED*"]}`)
+    expect run_on([similar_sends(), similar_receipts()], "--customers c.json --save out")
       == CommandResult { stdout: "{expected}\n" }
     expect read_file("out/acme.csv") == "{heading}{starred_lines}\n"
   })
@@ -723,27 +725,33 @@ test "a text is billed once, however many of its customer's entries fit it" with
     (bank),1,0,1,0,0,0,0,1
     """
   with_tool(() => {
-    expect run_on_similar(source) == CommandResult { stdout: "{expected}\n" }
+    write_file("c.json", source)
+    expect run_on([similar_sends(), similar_receipts()], "--customers c.json")
+      == CommandResult { stdout: "{expected}\n" }
   })
 }
 
 test "only an entry's last character is special" with scenarios {
   session = concat([
-    submit_to(1, 1, "A*B") + accept(1, "1") + submit_to(2, 2, "AXB") + accept(2, "2"),
-    submit_to(3, 3, "A*BC") + accept(3, "3") + submit_to(4, 4, "C*") + accept(4, "4"),
-    submit_to(5, 5, "C*1") + accept(5, "5") + submit_to(6, 6, "CD") + accept(6, "6"),
+    submit(1, to: phone(1), sender: "A*B") + accept(1, "1"),
+    submit(2, to: phone(2), sender: "AXB") + accept(2, "2"),
+    submit(3, to: phone(3), sender: "A*BC") + accept(3, "3"),
+    submit(4, to: phone(4), sender: "C*") + accept(4, "4"),
+    submit(5, to: phone(5), sender: "C*1") + accept(5, "5"),
+    submit(6, to: phone(6), sender: "CD") + accept(6, "6"),
   ])
   expected = """
     A*B,2348030000001,mtn,pending,1,1,1,,
     C*,2348030000004,mtn,pending,1,1,1,,
     C*1,2348030000005,mtn,pending,1,1,1,,
     """
-  expect_statement(session, [], expected, `{"acme": ["A*B", "C**"]}`)
+  expect_statement([session], expected, `{"acme": ["A*B", "C**"]}`)
 }
 
 test "senders that one star fits don't share retries or segments" with scenarios {
   session = concat([
-    submit_to(1, 1, "BANK1") + throttle(1) + submit_to(2, 1, "BANK2") + accept(2, "1A"),
+    submit(1, to: phone(1), sender: "BANK1") + throttle(1),
+    submit(2, to: phone(1), sender: "BANK2") + accept(2, "1A"),
     segment(3, 1, 2, "one", to: phone(2), sender: "BANK1") + accept(3, "1B"),
     segment(4, 2, 2, "two", to: phone(2), sender: "BANK2") + accept(4, "1C"),
     worded_receipt("id:26 done date:2701071205 stat:DELIVRD err:000"),
@@ -756,21 +764,18 @@ test "senders that one star fits don't share retries or segments" with scenarios
     BANK1,2348030000002,mtn,incomplete,2,1,1,,
     BANK2,2348030000002,mtn,incomplete,2,1,1,,
     """
-  expect_statement(session, [], expected, `{"acme": ["BANK*"]}`)
+  expect_statement([session], expected, `{"acme": ["BANK*"]}`)
 }
 
 test "a copy of a session is a problem, and isn't billed again" with scenarios {
-  session = submit_to(1, 1) + accept(1, "1A") + worded_receipt("id:26 stat:DELIVRD")
-  sent_again = submit_to(1, 1) + accept(1, "1B") + worded_receipt("id:27 stat:DELIVRD")
+  session = submit(1, to: phone(1)) + accept(1, "1A") + worded_receipt("id:26 stat:DELIVRD")
+  sent_again = submit(1, to: phone(1)) + accept(1, "1B") + worded_receipt("id:27 stat:DELIVRD")
   expected = """
     BANK,2348030000001,mtn,unresolved,1,1,1,,
     BANK,2348030000001,mtn,delivered,1,1,1,,
     """
   with_tool(() => {
-    write_file("a", session)
-    write_file("copy", session)
-    write_file("b", sent_again)
-    expect run_command("-p p.json --customers c.json --statement acme -c mtn a copy b")
+    expect run_on([session, session, sent_again], "--customers c.json --statement acme")
       == CommandResult {
         exit_code: 1,
         stdout: "{heading}{expected}\n",
@@ -780,7 +785,7 @@ test "a copy of a session is a problem, and isn't billed again" with scenarios {
 }
 
 test "the report says where each copy's first is, and credits a receipt to neither" with scenarios {
-  sent = submit_to(1, 1) + accept(1, "1A")
+  sent = submit(1, "Hi", phone(1)) + accept(1, "1A")
   expected = """
     Messages
       unresolved  mtn  BANK -> 2348030000001
@@ -797,51 +802,44 @@ test "the report says where each copy's first is, and credits a receipt to neith
     1 message: 0 delivered, 0 pending, 0 incomplete, 1 unresolved, 0 failed
     """
   with_tool(() => {
-    run = run_on(sent + sent + wire.pdu(0x99, 2), sent + worded_receipt("id:26 stat:DELIVRD"))
+    run = run_on([sent + sent + wire.pdu(0x99, 2), sent + worded_receipt("id:26 stat:DELIVRD")])
     expect run.exit_code == 1 and run.stdout == "{expected}\n"
   })
 }
 
-// Each of `rows` is a line of the statement, from its status on.
-fn expect_rows(plan: Str, rows: [Str], total: u8 = 2) {
-  with_tool(() => {
-    var names = ""
-    for at, session in plans.sessions(plan, total) {
-      write_file("file{at}", session)
-      names.add(" file{at}")
-    }
-
-    expect run_command("-p p.json --customers c.json --statement acme -c glo{names}")
-      == CommandResult {
-        stdout: heading + rows.map(row => "BANK,{wire.phone},glo,{row}\n").join(""),
-      }
-  })
-}
+// The lines for a plan's texts, given each from its status on. A plan's identifiers are glo's.
+fn planned(rows: [Str]) -> Text { rows.map(row => "BANK,{wire.phone},glo,{row}").join("\n") }
 
 test "a text that stops at a refusal doesn't spoil the others" with scenarios {
   (whole, rejected) = ("delivered,2,2,2,,", "failed,2,0,1,,rejected 0x14")
-  expect_rows("A1 A2 B1# C1 C2", [whole, rejected, whole])
-  expect_rows("B1# A1 A2 C1 C2", [rejected, whole, whole])
-  expect_rows("A1 A2 C1 C2 | B1#", [whole, whole, rejected])
-  expect_rows("A1 A2 B1! C1 C2", [whole, "unsent,2,0,1,,", whole])
-  expect_rows(
-    "A1 A2! | B1! C1 C2 C3",
-    ["incomplete,3,1,2,,", "unsent,3,0,1,,", "delivered,3,3,3,,"],
-    total: 3,
+  (sessions, expected) = each(
+    (plans.sessions("A1 A2 B1# C1 C2"), planned([whole, rejected, whole])),
+    (plans.sessions("B1# A1 A2 C1 C2"), planned([rejected, whole, whole])),
+    (plans.sessions("A1 A2 C1 C2 | B1#"), planned([whole, whole, rejected])),
+    (plans.sessions("A1 A2 B1! C1 C2"), planned([whole, "unsent,2,0,1,,", whole])),
+    (
+      plans.sessions("A1 A2! | B1! C1 C2 C3", total: 3),
+      planned(["incomplete,3,1,2,,", "unsent,3,0,1,,", "delivered,3,3,3,,"]),
+    ),
   )
+  expect_statement(sessions, expected, carrier: "glo")
 }
 
 test "a text that's retried whole is one line, and doesn't spoil the others" with scenarios {
-  expect_rows("A1 A2# A1 A2 B1 B2", ["delivered,2,2,4,,", "delivered,2,2,2,,"])
-  expect_rows("A1 A2? | B1 B2x A1 A2", ["delivered,2,2,4,,", "failed,2,2,2,,UNDELIV"])
+  (plan, other) = each(
+    ("A1 A2# A1 A2 B1 B2", "delivered,2,2,2,,"),
+    ("A1 A2? | B1 B2x A1 A2", "failed,2,2,2,,UNDELIV"),
+  )
+  expect_statement(plans.sessions(plan), planned(["delivered,2,2,4,,", other]), carrier: "glo")
 }
 
 test "a refused repeat doesn't merge whole sendings" with scenarios {
-  expect_rows("A1x A2 | A1 A2x | A1#", ["failed,2,2,3,,rejected 0x14", "failed,2,2,2,,UNDELIV"])
+  expected = planned(["failed,2,2,3,,rejected 0x14", "failed,2,2,2,,UNDELIV"])
+  expect_statement(plans.sessions("A1x A2 | A1 A2x | A1#"), expected, carrier: "glo")
 }
 
 test "a segment that could belong to either of two texts tangles them" with scenarios {
-  expect_rows("A1 T2# B1 T2", ["unresolved,2,2,4,,"])
+  expect_statement(plans.sessions("A1 T2# B1 T2"), planned(["unresolved,2,2,4,,"]), carrier: "glo")
 }
 
 test "a receipt may have spaces after its colons, and an empty field stays empty" with scenarios {
@@ -855,7 +853,7 @@ test "a receipt may have spaces after its colons, and an empty field stays empty
   var session = List<u8>()
   for at, text in texts {
     sequence = u32(at + 1)
-    session.append(submit_to(sequence, at + 1) + accept(sequence, (0x1a + at).hex(2)))
+    session.append(submit(sequence, to: phone(at + 1)) + accept(sequence, (0x1a + at).hex(2)))
     session.append(worded_receipt(text))
   }
 
@@ -866,5 +864,5 @@ test "a receipt may have spaces after its colons, and an empty field stays empty
     BANK,2348030000004,mtn,unresolved,1,1,1,,
     BANK,2348030000005,mtn,pending,1,1,1,,
     """
-  expect_statement(session, [], expected)
+  expect_statement([session], expected)
 }
