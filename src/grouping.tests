@@ -138,7 +138,7 @@ test "segments of different texts aren't put together" {
     segment(2, 2, 2, to: "234"),
     segment(2, 2, 2, sender: "SHOP"),
     segment(2, 2, 3),
-    wire.pdu(4, 2, wire.short_message("BANK", wire.phone, 0x40, [6, 8, 4, 0, 9, 2, 2])),
+    wire.long_segment(2, 2, 2),
   )
   expect group(of_pdus([segment(1, 1, 2), other]).submissions).size == 2
 }

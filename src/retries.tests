@@ -1,6 +1,6 @@
 import ./plans
 import ./samples { of_pdus }
-import ./wire { accept, reject, segment, submit, throttle }
+import ./wire { accept, reject, sar_segment, segment, submit, throttle }
 
 // Returns the positions of each text's attempts. plans.tests has the notation.
 fn joined(plan: Str) -> List<List<Size>> {
@@ -36,17 +36,10 @@ test "sends whose replies can't be told apart are joined to nothing" {
     == [[0, 3], [1], [2]]
 }
 
-// Its numbers are in SAR parameters, so its words are the same as a plain send's.
-fn numbered(sequence: u32, total: u8) -> List<u8> {
-  numbers =
-    wire.parameter(0x020c, [0, 9]) + wire.parameter(0x020e, [total]) + wire.parameter(0x020f, [1])
-  wire.pdu(4, sequence, wire.short_message("BANK", wire.phone, 0, "Hello", numbers))
-}
-
 test "segment 1 of 1 is a one-part send, and segment 1 of 2 isn't" {
   expect attempts_in([segment(1, 1, 1), throttle(1), segment(2, 1, 1), accept(2, "7")]) == [[0, 1]]
-  expect attempts_in([submit(1), reject(1), numbered(2, total: 1), accept(2, "7")]) == [[0, 1]]
-  expect attempts_in([submit(1), reject(1), numbered(2, total: 2), accept(2, "7")]) == [[0]]
+  expect attempts_in([submit(1), reject(1), sar_segment(2, 1, 1), accept(2, "7")]) == [[0, 1]]
+  expect attempts_in([submit(1), reject(1), sar_segment(2, 1, 2), accept(2, "7")]) == [[0]]
 }
 
 test "a damaged submission isn't an attempt" {

@@ -68,6 +68,18 @@ pub fn segment(
   ])))
 }
 
+// This one's header has a 16-bit reference, which is 9 too.
+pub fn long_segment(sequence: u32, number: u8, total: u8) -> List<u8> {
+  header: List<u8> = [6, 8, 4, 0, 9, total, number]
+  pdu(4, sequence, short_message("BANK", phone, 0x40, concat([header, "Hello"])))
+}
+
+// This one's numbers are in SAR parameters, so its words are the same as a plain send's.
+pub fn sar_segment(sequence: u32, number: u8, total: u8) -> List<u8> {
+  numbers = parameter(0x020c, [0, 9]) + parameter(0x020e, [total]) + parameter(0x020f, [number])
+  pdu(4, sequence, short_message("BANK", phone, 0, "Hello", numbers))
+}
+
 pub fn accept(sequence: u32, id: Str) -> List<u8> { pdu(0x8000_0004, sequence, concat([id, [0]])) }
 pub fn throttle(sequence: u32) -> List<u8> { pdu(0x8000_0004, sequence, status: 0x58) }
 

@@ -91,6 +91,25 @@ test "a multipart text is one line, with all of its attempts" with scenarios {
   expect_statement([sent, received], expected)
 }
 
+test "each way of numbering segments has its own references" with scenarios {
+  session = concat([
+    segment(1, 1, 2) + accept(1, "11"),
+    wire.long_segment(2, 1, 2) + accept(2, "12"),
+    wire.sar_segment(3, 1, 2) + accept(3, "13"),
+    wire.sar_segment(4, 2, 2) + accept(4, "14"),
+    wire.long_segment(5, 2, 2) + accept(5, "15"),
+    [1, 2, 3, 4, 5].flat_map(
+      n => worded_receipt("id:{16 + n} done date:270107120{n} stat:DELIVRD")
+    ),
+  ])
+  expected = """
+    BANK,2348031234567,mtn,incomplete,2,1,1,,
+    BANK,2348031234567,mtn,delivered,2,2,2,2027-01-07 12:05,
+    BANK,2348031234567,mtn,delivered,2,2,2,2027-01-07 12:04,
+    """
+  expect_statement([session], expected)
+}
+
 // The lines for a plan's texts, given each from its status on. A plan's identifiers are glo's.
 fn planned(rows: [Str]) -> Text { rows.map(row => "BANK,{wire.phone},glo,{row}").join("\n") }
 
@@ -109,12 +128,23 @@ test "a text that stops at a refusal doesn't spoil the others" with scenarios {
   expect_statement(sessions, expected, carrier: "glo")
 }
 
+test "sendings that stop, and find no whole one, each keep their own line" with scenarios {
+  stopped = "failed,3,1,2,,rejected 0x14"
+  expected = planned([stopped, stopped, "delivered,3,3,3,,"])
+  expect_statement(plans.sessions("A1 A2# A1 A2# B1 B2 B3", total: 3), expected, carrier: "glo")
+}
+
 test "a text that's retried whole is one line, and doesn't spoil the others" with scenarios {
   (plan, other) = each(
     ("A1 A2# A1 A2 B1 B2", "delivered,2,2,2,,"),
     ("A1 A2? | B1 B2x A1 A2", "failed,2,2,2,,UNDELIV"),
   )
   expect_statement(plans.sessions(plan), planned(["delivered,2,2,4,,", other]), carrier: "glo")
+}
+
+test "sendings that join each other go on to the one that was accepted in full" with scenarios {
+  expected = planned(["delivered,2,2,6,,", "failed,2,2,2,,UNDELIV"])
+  expect_statement(plans.sessions("A1 A2# B1 B2x | A1 A2! | A1 A2"), expected, carrier: "glo")
 }
 
 test "a refused repeat doesn't merge whole sendings" with scenarios {
@@ -124,4 +154,9 @@ test "a refused repeat doesn't merge whole sendings" with scenarios {
 
 test "a segment that could belong to either of two texts tangles them" with scenarios {
   expect_statement(plans.sessions("A1 T2# B1 T2"), planned(["unresolved,2,2,4,,"]), carrier: "glo")
+}
+
+test "a repeated opening and the rest of a stopped sending aren't a text" with scenarios {
+  expected = planned(["unresolved,2,2,5,,"])
+  expect_statement(plans.sessions("A1 A2 B1# A1 B2"), expected, carrier: "glo")
 }

@@ -56,6 +56,46 @@ test "a receipt never finds another carrier's text" with scenarios {
   })
 }
 
+test "each carrier's identifiers are read in its own notation" with scenarios {
+  profiles = `
+    {
+      "mtn": {"reply": "hex", "receipt": "decimal"},
+      "glo": {"reply": "decimal", "receipt": "hex"},
+      "air": {"reply": "text", "receipt": "text"}
+    }
+    `
+  expected = """
+    Messages
+      pending     mtn  BANK -> 2348030000001
+        1/1 pending  m@0 seq 1 id 1A
+      failed      glo  BANK -> 2348030000001
+        1/1 failed  g@0 seq 1 id 26
+            receipt g@93 id 0x1a stat EXPIRED
+      delivered   air  BANK -> 2348030000002
+        1/1 delivered  t@0 seq 1 id u-1a
+            receipt t@171 id u-1a stat DELIVRD
+
+    Unmatched receipts
+      air  t@95 id U-1A stat UNDELIV  fits no submission
+
+    3 messages: 1 delivered, 1 pending, 0 incomplete, 0 unresolved, 1 failed
+    """
+  with_tool(() => {
+    write_file("p.json", profiles)
+    write_file("m", submit(1, to: phone(1)) + accept(1, "1A"))
+    write_file("g", concat([
+      submit(1, to: phone(1)) + accept(1, "26"),
+      worded_receipt("id:0x1a stat:EXPIRED"),
+    ]))
+    write_file("t", concat([
+      submit(1, to: phone(2)) + accept(1, "u-1a"),
+      worded_receipt("id:U-1A stat:UNDELIV") + worded_receipt("id:u-1a stat:DELIVRD"),
+    ]))
+    expect run_command("-p p.json -c mtn m -c glo g -c air t")
+      == CommandResult { stdout: "{expected}\n" }
+  })
+}
+
 test "halves of a text on two carriers don't make a delivered one" with scenarios {
   with_tool(() => {
     write_file("first", segment(1, 1, 2) + accept(1, "1") + receipt("1"))

@@ -1,7 +1,7 @@
 // How the report is laid out, as a listing and as JSON.
 import server/scenarios { CommandResult, run_command, write_file }
-import ../main { with_tool }
-import ../wire { accept, bind, receipt, reject, segment, submit, throttle }
+import ../main { phone, run_on, with_tool }
+import ../wire { accept, bind, receipt, reject, segment, submit, throttle, worded_receipt }
 
 test "a text is followed from one connection to another" with scenarios {
   message = `{"kind":"message","status":"delivered","carrier":"mtn","sender":"BANK",`
@@ -130,5 +130,77 @@ test "an address can't forge a line of the listing" with scenarios {
   with_tool(() => {
     write_file("odd", submit(1, to: "1\n  delivered\u{1b}[2J"))
     expect run_command("-p p.json -c mtn odd").stdout.contains("1\u{fffd}  delivered\u{fffd}[2J\n")
+  })
+}
+
+test "the listing says what's missing, and what became of each throttled attempt" with scenarios {
+  session = concat([
+    submit(1, to: phone(1)) + throttle(1),
+    submit(2, to: phone(1)) + accept(2, "1A"),
+    submit(3, to: phone(2)) + throttle(3),
+    segment(4, 1, 2, to: phone(3)) + accept(4, "1B"),
+    accept(9, "1C"),
+    ["26", "27", "28", "1A"].flat_map(id => worded_receipt("id:{id} stat:DELIVRD")),
+  ])
+  expected = """
+    Messages
+      delivered   mtn  BANK -> 2348030000001
+        1/1 delivered  a@90 seq 2 id 1A
+            receipt a@391 id 26 stat DELIVRD
+      incomplete  mtn  BANK -> 2348030000003
+        1/2 delivered  a@273 seq 4 id 1B
+            receipt a@465 id 27 stat DELIVRD
+        2/2 missing
+
+    Throttled attempts
+      mtn  BANK -> 2348030000001  1/1  a@0 seq 1  resubmitted
+      mtn  BANK -> 2348030000002  1/1  a@183 seq 3  not resubmitted
+
+    Unmatched receipts
+      mtn  a@539 id 28 stat DELIVRD  its submission wasn't read, see a@372
+      mtn  a@613 id 1A stat DELIVRD  has no identifier in the profile's notation
+
+    Unmatched replies
+      mtn  a@372 seq 9 id 1C
+
+    2 messages: 1 delivered, 0 pending, 1 incomplete, 0 unresolved, 0 failed
+    """
+  with_tool(() => {
+    expect run_on([session]) == CommandResult { stdout: "{expected}\n" }
+  })
+}
+
+test "the listing says why each unresolved text is so" with scenarios {
+  session = concat([
+    submit(1, to: phone(1)) + accept(1, "1A"),
+    submit(2, to: phone(2)) + accept(2, "1B"),
+    submit(3, to: phone(3)) + submit(3, "Other", phone(3)) + accept(3, "1C") + accept(3, "1D"),
+    submit(4, to: phone(4)) + bind() + reject(4),
+    worded_receipt("id:26 stat:DELIVRD") + worded_receipt("id:26 stat:UNDELIV"),
+    worded_receipt("id:27 stat:UNKNOWN"),
+  ])
+  expected = """
+    Messages
+      unresolved  mtn  BANK -> 2348030000001
+        1/1 conflicting  a@0 seq 1 id 1A
+            receipt a@496 id 26 stat DELIVRD
+            receipt a@570 id 26 stat UNDELIV
+      unresolved  mtn  BANK -> 2348030000002
+        1/1 unknown  a@93 seq 2 id 1B
+            receipt a@644 id 27 stat UNKNOWN
+      unresolved  mtn  BANK -> 2348030000003
+        1/1 ambiguous  a@186 seq 3
+      unresolved  mtn  BANK -> 2348030000003
+        1/1 ambiguous  a@260 seq 3
+      unresolved  mtn  BANK -> 2348030000004
+        1/1 unanswered  a@372 seq 4
+
+    Unmatched replies
+      mtn  a@480 seq 4 status 0x0b
+
+    5 messages: 0 delivered, 0 pending, 0 incomplete, 5 unresolved, 0 failed
+    """
+  with_tool(() => {
+    expect run_on([session]) == CommandResult { stdout: "{expected}\n" }
   })
 }

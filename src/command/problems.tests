@@ -96,3 +96,29 @@ test "the report says where each copy's first is, and credits a receipt to neith
     expect run.exit_code == 1 and run.stdout == "{expected}\n"
   })
 }
+
+test "copies and other problems are listed by file, and then by position" with scenarios {
+  sent = submit(1, to: phone(1))
+  first = concat([sent + accept(1, "1A"), sent + accept(1, "1A"), wire.pdu(0x77, 2)])
+  second = sent + accept(1, "001a") + submit(2)[..30]
+  expected = """
+    Messages
+      pending     mtn  BANK -> 2348030000001
+        1/1 pending  a@0 seq 1 id 1A
+
+    Problems
+      a@93  this submit_sm looks like a copy of the one at a@0
+      a@186  0x00000077 isn't an SMPP 3.4 command
+      b@0  this submit_sm looks like a copy of the one at a@0
+      b@95  the file ends inside this PDU
+
+    1 message: 0 delivered, 1 pending, 0 incomplete, 0 unresolved, 0 failed
+    """
+  with_tool(() => {
+    expect run_on([first, second]) == CommandResult {
+      exit_code: 1,
+      stdout: "{expected}\n",
+      stderr: "receipt-matcher: the sessions have 4 problems, listed in the report\n",
+    }
+  })
+}
