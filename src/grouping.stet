@@ -209,7 +209,7 @@ fn group_of(submissions: [Submission], attempts: [Size]) -> Group {
 fn has_rival_segments(submissions: [Submission], attempts: [Size]) -> Bool {
   claim result == not has_one_wording(submissions, attempts)
 
-  var words = Map<u8, List<u8>>()
+  var words = Map<Int, [u8]>()
   for done, at in attempts {
     invariant every earlier in attempts[..done] {
       earlier < submissions.size
@@ -221,14 +221,9 @@ fn has_rival_segments(submissions: [Submission], attempts: [Size]) -> Bool {
       any earlier in attempts[..done] { submissions[earlier].segment() == number }
     }
 
-    (number, text) = piece(submissions[at])
-    if words.get_or_insert(number, text) != text { return true }
+    piece = submissions[at].piece()
+    if words.get_or_insert(piece.number, piece.words) != piece.words { return true }
   }
 
   false
-}
-
-fn piece(submission: Submission) -> (u8, List<u8>) {
-  content = submission.content else panic("a submission with a label has content")
-  (submission.segment(), content.user_data)
 }

@@ -1,10 +1,7 @@
 // Tells apart texts that share a reference, by reading their attempts as sendings. A sending is a
 // text's segments in order on one connection, with their own retries.
 import graph { UnionFind }
-import ./submissions { Submission }
-
-// A segment's number and words.
-data Piece { number: Int, words: [u8] }
+import ./submissions { Piece, Submission }
 
 // One attempt. `at` is its position among those that share the reference.
 data Send {
@@ -84,10 +81,9 @@ pub fn owners(submissions: [Submission], attempts: [Size]) -> List<Size>? {
 }
 
 fn send_of(submission: Submission, at: Size) -> Send {
-  some(content) = submission.content else panic("a segment has content")
   Send {
     at,
-    piece: Piece { number: submission.segment(), words: content.user_data },
+    piece: submission.piece(),
     file: submission.place.file,
     connection: submission.connection,
     is_accepted: submission.answer is :accepted(_),

@@ -56,6 +56,14 @@ pub fn Submission.segment_count(self) -> u8 {
   if @content is some(content) and content.part is some(part) { part.total } else { 1 }
 }
 
+// A segment's number and words. Attempts with one piece could be repeats of each other.
+pub data Piece { number: Int, words: [u8] }
+
+pub fn Submission.piece(self) -> Piece {
+  some(content) = @content else panic("only a submission with content is a segment")
+  Piece { number: @segment(), words: content.user_data }
+}
+
 // No receipt can fit a submission that was refused, or never answered.
 pub spec fn Submission.has_earned_keys(self) -> Bool {
   @keys.size == 0 or @answer is :accepted(_) | :contested
