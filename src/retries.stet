@@ -1,7 +1,7 @@
 // Joins the attempts at each one-part text. Such a text has no reference, so a retry is known only
 // by having the same words.
 import ./grouping { Group }
-import ./sendings
+import ./retry_rule { retry_among }
 import ./submissions { Content, Submission }
 
 pub spec fn is_one_part(submission: Submission) -> Bool {
@@ -112,5 +112,5 @@ fn join(submissions: [Submission], sends: [Size]) -> List<Group> {
 // Returns the send whose text this one belongs to, which may be itself, or none if it finds none.
 fn joins(submissions: [Submission], accepted: [Size], at: Size) -> Size? {
   if submissions[at].answer is :accepted(_) | :contested { return at }
-  sendings.retry_among(accepted, at, send => submissions[send].place.file)
+  retry_among(accepted, at, send => submissions[send].place.file)
 }

@@ -1,6 +1,7 @@
 // Tells apart texts that share a reference, by reading their attempts as sendings. A sending is a
 // text's segments in order on one connection, with their own retries.
 import graph { UnionFind }
+import ./retry_rule { retry_among }
 import ./submissions { Piece, Submission }
 
 // One attempt. `at` is its position among those that share the reference.
@@ -308,16 +309,4 @@ fn Split.join(self, linked: [Size], edit texts: UnionFind) {
     is_ring = not texts.union(at, retry)
     if is_ring and accepted is some(full) { _ = texts.union(at, full) }
   }
-}
-
-// Returns the next of the sorted `candidates` in the same file as `at`, or else the first in
-// another file.
-pub fn retry_among(candidates: [Size], at: Size, file_of: fn(Size) -> Size) -> Size? {
-  file = file_of(at)
-  next = candidates.get(candidates.partition_point(each => each <= at))
-  if next is some(found) and file_of(found) == file { return found }
-  if candidates.first() is some(found) and file_of(found) != file { return found }
-
-  // No earlier file has a candidate, so the next one is the first in another file.
-  next
 }
