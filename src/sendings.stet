@@ -3,9 +3,10 @@
 import graph { UnionFind }
 import ./retry_rule { retry_among }
 import ./submissions { Piece, Submission }
+import ./tangles
 
 // One attempt. `at` is its position among those that share the reference.
-data Send {
+pub data Send {
   at: Size,
   piece: Piece,
   file: Size,
@@ -14,12 +15,12 @@ data Send {
   is_refused: Bool,
 }
 
-type Sending {
-  total: Int,
+pub type Sending {
+  pub readonly total: Int,
   sends: List<Send> = [],
-  latest: List<Send> = [],     // The last attempt at each of the segments that it got to.
+  pub readonly latest: List<Send> = [],  // The last attempt at each of the segments that it got to.
   is_overtaken: Bool = false,  // Another's retry came in place of its next segment.
-  resumed_by: Size? = none,    // A later sending retried all of its segments, and then went on.
+  resumed_by: Size? = none,  // A later sending retried all of its segments, and then went on.
 }
 
 fn Sending.add(edit self, send: Send) {
@@ -31,7 +32,12 @@ fn Sending.add(edit self, send: Send) {
 }
 
 fn Sending.file(self) -> Size { @sends[0].file }
-fn Sending.wording(self) -> List<Piece> { @latest.map(send => send.piece) }
+
+pub fn Sending.shares_connection(self, other: Sending) -> Bool {
+  @sends[0].connection == other.sends[0].connection
+}
+
+pub fn Sending.wording(self) -> List<Piece> { @latest.map(send => send.piece) }
 fn Sending.is_whole(self) -> Bool { @latest.size == @total }
 
 fn Sending.goes_on_with(self, piece: Piece) -> Bool {
@@ -39,18 +45,18 @@ fn Sending.goes_on_with(self, piece: Piece) -> Bool {
 }
 
 // A refusal explains why it isn't whole.
-fn Sending.stops(self) -> Bool {
+pub fn Sending.stops(self) -> Bool {
   not @is_whole() and (@latest[@latest.size - 1].is_refused or @sends[@sends.size - 1].is_refused)
 }
 
-fn Sending.is_finished(self) -> Bool { @is_whole() or @stops() }
+pub fn Sending.is_finished(self) -> Bool { @is_whole() or @stops() }
 
 fn Sending.is_accepted_in_full(self) -> Bool {
   @is_whole() and @latest.all(send => send.is_accepted)
 }
 
 // It has these words for that segment, or didn't get that far.
-fn Sending.allows(self, piece: Piece) -> Bool {
+pub fn Sending.allows(self, piece: Piece) -> Bool {
   @latest.get(piece.number - 1) is not some(send) or send.piece == piece
 }
 
@@ -64,12 +70,12 @@ pub fn owners(submissions: [Submission], attempts: [Size]) -> List<Size>? {
     if not split.add_connection(stretch) { return none }
   }
 
-  if not split.are_finished() or not split.are_distinct() { return none }
+  if not tangles.can_tell_apart(split.sendings) { return none }
 
   var texts = UnionFind.new()
   for linked in split.linked_sendings() {
     // Otherwise some segment could belong to either of two texts.
-    if not split.agree(linked) { return none }
+    if not tangles.have_same_words(split.sendings, linked) { return none }
     split.join(linked, edit texts)
   }
 
@@ -153,10 +159,6 @@ fn Split.current(self) -> read Sending { @sendings[@sendings.size - 1] }
 
 fn Split.positions(self) -> List<Size> { List.filled_by(@sendings.size, at => at) }
 
-fn Split.share_connection(self, a: Size, b: Size) -> Bool {
-  @sendings[a].sends[0].connection == @sendings[b].sends[0].connection
-}
-
 fn Split.add(edit self, owner: Size, send: Send) {
   from send
 
@@ -208,91 +210,19 @@ fn Split.split_off(edit self, run: Replay, next: Piece) {
   _ = @links.union(run.sending, new)
 }
 
-// The rest of an unfinished sending may be among later segments, or another connection's.
-fn Split.are_finished(self) -> Bool {
-  last = @sendings.size - 1
-  @sendings[..last].all(each => each.is_finished())
-    and (@sendings[last].is_finished() or @share_connection(0, last))
-}
-
-// Segments that are sent again can look like another text. They can't have, if each wording has a
-// segment of its own, and there's a segment number at which they all have different words. A
-// sending that stops is let off, since it can't pass for a delivered text.
-fn Split.are_distinct(self) -> Bool {
-  all = @sendings.map(each => each.wording())
-  originals = @originals(all)
-  var wordings = Set<List<Piece>>(), original_wordings = Set<List<Piece>>()
-  for at, sending in @sendings {
-    if sending.stops() { continue }
-    wordings.add(all[at])
-    if originals.has(at) { original_wordings.add(all[at]) }
-  }
-
-  original_wordings.size == wordings.size and any index in 0..@total {
-    Set.of(wordings.filter_map(wording => wording.get(index))).size == wordings.size
-  }
-}
-
-// The sendings with a segment that can only be theirs. They're the first to have it, and no other
-// wording has it on another connection. `wordings` has each sending's.
-fn Split.originals(self, wordings: [List<Piece>]) -> Set<Size> {
-  var origins = Map<Piece, Size?>()
-  for at, wording in wordings {
-    for piece in wording {
-      edit origin = origins.get_or_insert(piece, at)
-      first = origin else continue
-      if not @share_connection(first, at) and wordings[first] != wording { origin = none }
-    }
-  }
-
-  limits = @own_segment_limits()
-  Set.of(origins.filter_map((piece, origin) => {
-    if origin is some(at) and piece.number <= limits[at] { at } else { none }
-  }))
-}
-
-// An opening that another text has could be a repeat, followed by the rest of a sending that
-// stopped just before or on another connection. Returns each sending's last segment that can't be
-// that rest.
-fn Split.own_segment_limits(self) -> List<Int> {
-  var limits = List.filled(@sendings.size, @total)
-  stops =
-    @positions().filter(at => @sendings[at].stops()).sorted_by(at => @sendings[at].latest.size)
-  shortest = stops.first() else return limits
-  elsewhere = stops.first_where(at => not @share_connection(at, shortest))
-  for _, alike in @positions().group_by(at => @sendings[at].latest[0].piece) {
-    if @agree(alike) { continue }
-    for at in alike {
-      other = if @share_connection(at, shortest) { elsewhere } else { shortest }
-      if other is some(stop) { limits[at] = @sendings[stop].latest.size }
-      if at > 0 and @sendings[at - 1].stops() {
-        limits[at] = min(limits[at], @sendings[at - 1].latest.size)
-      }
-    }
-  }
-
-  limits
-}
-
 // Adds the links between connections, and returns each set of linked sendings, in order.
 fn Split.linked_sendings(edit self) -> List<List<Size>> {
   for at, sending in @sendings {
     for send in sending.latest {
       (first, last) = @left_over.get(send.piece) else continue
       for debtor in [first, last] {
-        if not @share_connection(debtor, at) { _ = @links.union(debtor, at) }
+        if not @sendings[debtor].shares_connection(sending) { _ = @links.union(debtor, at) }
       }
     }
   }
 
   labels = @links.labels(@sendings.size)
   @positions().group_by(at => labels[at]).values()
-}
-
-// They have the same words, as far as each goes.
-fn Split.agree(self, chosen: [Size]) -> Bool {
-  longest = chosen.max_by(at => @sendings[at].latest.size) else return true
-  chosen.all(at => @sendings[at].latest.all(send => @sendings[longest].allows(send.piece)))
 }
 
 // Joins each of the linked sendings that wasn't accepted in full to a whole one, if it finds any.

@@ -33,6 +33,22 @@ test with_stops {
   "H1# | H1 A2 H1 B2" => "tangled"
 }
 
+fn told_apart(plan: Str) -> Text { texts(plan) }
+
+// These are tangles.stet's other examples.
+test told_apart {
+  "A1 A2 A1#"         => "A1 A2, A1#"
+  "A1 A2 B1 B2 A1 A2" => "A1 A2, B1 B2, A1 A2"
+  "A1 A2 B1 B2 A1 B2" => "tangled"
+  "A1 B1 B2"          => "tangled"
+  "A1 A2 | B1"        => "tangled"
+  "A1 A2 B1"          => "A1 A2, B1"
+  "H1 A2 H1 B2"       => "H1 A2, H1 B2"
+  "H1 A2 H1 T2 B1 T2" => "tangled"
+  "A1 T2 B1 T2 | B1#" => "tangled"
+  "A1# B1# A1 A2"     => "A1# A1 A2, B1#"
+}
+
 fn joined(plan: Str) -> Text { texts(plan) }
 
 test joined {
