@@ -1,7 +1,6 @@
 // Tells apart texts that share a reference, by reading their attempts as sendings. A sending is a
 // text's segments in order on one connection, with their own retries.
-import graph { UnionFind }
-import ./retry_rule { retry_among }
+import ./joins
 import ./submissions { Piece, Submission }
 import ./tangles
 
@@ -17,10 +16,11 @@ pub data Send {
 
 pub type Sending {
   pub readonly total: Int,
-  sends: List<Send> = [],
+  pub readonly sends: List<Send> = [],
   pub readonly latest: List<Send> = [],  // The last attempt at each of the segments that it got to.
-  is_overtaken: Bool = false,  // Another's retry came in place of its next segment.
-  resumed_by: Size? = none,  // A later sending retried all of its segments, and then went on.
+  is_overtaken: Bool = false,            // Another's retry came in place of its next segment.
+  // All its segments were retried, and this attempt went on.
+  pub readonly resumed_at: Size? = none,
 }
 
 fn Sending.add(edit self, send: Send) {
@@ -31,14 +31,14 @@ fn Sending.add(edit self, send: Send) {
   if index == @latest.size { @latest.push(send) } else { @latest[index] = send }
 }
 
-fn Sending.file(self) -> Size { @sends[0].file }
+pub fn Sending.file(self) -> Size { @sends[0].file }
 
 pub fn Sending.shares_connection(self, other: Sending) -> Bool {
   @sends[0].connection == other.sends[0].connection
 }
 
 pub fn Sending.wording(self) -> List<Piece> { @latest.map(send => send.piece) }
-fn Sending.is_whole(self) -> Bool { @latest.size == @total }
+pub fn Sending.is_whole(self) -> Bool { @latest.size == @total }
 
 fn Sending.goes_on_with(self, piece: Piece) -> Bool {
   piece.number == @latest.size + 1 and not @is_overtaken
@@ -51,7 +51,7 @@ pub fn Sending.stops(self) -> Bool {
 
 pub fn Sending.is_finished(self) -> Bool { @is_whole() or @stops() }
 
-fn Sending.is_accepted_in_full(self) -> Bool {
+pub fn Sending.is_accepted_in_full(self) -> Bool {
   @is_whole() and @latest.all(send => send.is_accepted)
 }
 
@@ -71,20 +71,7 @@ pub fn owners(submissions: [Submission], attempts: [Size]) -> List<Size>? {
   }
 
   if not tangles.can_tell_apart(split.sendings) { return none }
-
-  var texts = UnionFind.new()
-  for linked in split.linked_sendings() {
-    // Otherwise some segment could belong to either of two texts.
-    if not tangles.have_same_words(split.sendings, linked) { return none }
-    split.join(linked, edit texts)
-  }
-
-  var found = List.filled(attempts.size, Size(0))
-  for at, sending in split.sendings {
-    for send in sending.sends { found[send.at] = texts.find(at) }
-  }
-
-  found
+  joins.text_numbers(sends, split.sendings)
 }
 
 fn send_of(submission: Submission, at: Size) -> Send {
@@ -102,12 +89,6 @@ fn send_of(submission: Submission, at: Size) -> Send {
 type Split {
   total: Int,
   sendings: List<Sending> = [],
-
-  // Two sendings are linked if a segment of one could be the retry that the other is owed.
-  links: UnionFind = UnionFind.new(),
-
-  // The first and the last sending whose connection ended without this being accepted.
-  left_over: Map<Piece, (Size, Size)> = Map(),
 
   // These two are about the connection that's being read.
   owed: Map<Piece, Size> = Map(),  // The sending that has yet to get each of these accepted.
@@ -138,26 +119,20 @@ fn Split.add_connection(edit self, stretch: [Send]) -> Bool {
     if send.piece.number == 1 {
       @sendings.push(Sending { total: @total })
     } else if replay is some(run) and @begins_anew(run, send.piece) {
-      @split_off(run, send.piece)
+      @split_off(run, send)
     } else if not @current().goes_on_with(send.piece) {
       return false
     }
 
     @add(@sendings.size - 1, send)
-    if debtor is some(earlier) { _ = @links.union(earlier, @sendings.size - 1) }
   }
 
-  for piece, owner in replace(edit @owed, Map()) {
-    @left_over.get_or_insert(piece, (owner, owner)).1 = owner
-  }
-
+  @owed = Map()
   @replay = none
   true
 }
 
 fn Split.current(self) -> read Sending { @sendings[@sendings.size - 1] }
-
-fn Split.positions(self) -> List<Size> { List.filled_by(@sendings.size, at => at) }
 
 fn Split.add(edit self, owner: Size, send: Send) {
   from send
@@ -195,48 +170,15 @@ fn Split.begins_anew(self, run: Replay, piece: Piece) -> Bool {
 }
 
 // Makes the replay's sends into a new sending, which `next` will go on with.
-fn Split.split_off(edit self, run: Replay, next: Piece) {
+fn Split.split_off(edit self, run: Replay, next: Send) {
   new = @sendings.size
   replayed = replace(edit @sendings[run.sending], Sending { total: @total })
   for send in replayed.sends[..run.start] { @sendings[run.sending].add(send) }
-  if next.number > replayed.latest.size { @sendings[run.sending].resumed_by = new }
+  if next.piece.number > replayed.latest.size { @sendings[run.sending].resumed_at = next.at }
 
   @sendings.push(Sending { total: @total })
   for send in replayed.sends[run.start..] {
     _ = @owed.swap_remove(send.piece)
     @add(new, send)
-  }
-
-  _ = @links.union(run.sending, new)
-}
-
-// Adds the links between connections, and returns each set of linked sendings, in order.
-fn Split.linked_sendings(edit self) -> List<List<Size>> {
-  for at, sending in @sendings {
-    for send in sending.latest {
-      (first, last) = @left_over.get(send.piece) else continue
-      for debtor in [first, last] {
-        if not @sendings[debtor].shares_connection(sending) { _ = @links.union(debtor, at) }
-      }
-    }
-  }
-
-  labels = @links.labels(@sendings.size)
-  @positions().group_by(at => labels[at]).values()
-}
-
-// Joins each of the linked sendings that wasn't accepted in full to a whole one, if it finds any.
-fn Split.join(self, linked: [Size], edit texts: UnionFind) {
-  whole = linked.filter(at => @sendings[at].is_whole())
-  accepted = whole.first_where(at => @sendings[at].is_accepted_in_full())
-  for at in linked {
-    if @sendings[at].is_accepted_in_full() { continue }
-    retry = @sendings[at].resumed_by
-      else retry_among(whole, at, each => @sendings[each].file())
-      else continue
-
-    // The refused sendings of two files can join each other, and then a third may have their retry.
-    is_ring = not texts.union(at, retry)
-    if is_ring and accepted is some(full) { _ = texts.union(at, full) }
   }
 }
