@@ -1,8 +1,10 @@
 // Puts the segments of each multipart text together. They may be sent on different connections, be
 // sent again, and share their reference with another text, since it often has just 256 values.
+import ./joins
 import ./parts { Reference }
 import ./sendings
 import ./submissions { Submission }
+import ./tangles
 
 pub data Group {
   attempts: List<Size>,      // These are the positions of its submissions, in order.
@@ -182,8 +184,8 @@ fn separate(submissions: [Submission], attempts: [Size]) -> List<Group> {
 
   // Each text begins with a first segment, so most references have just one.
   may_be_several = attempts.count(at => submissions[at].segment() == 1) > 1
-  found = if may_be_several { sendings.owners(submissions, attempts) } else { none }
-  owners = found else return [group_of(submissions, attempts)]
+  found = if may_be_several { text_numbers(submissions, attempts) } else { none }
+  numbers = found else return [group_of(submissions, attempts)]
 
   var texts = Map<Size, List<Size>>()
   for done, at in attempts {
@@ -192,10 +194,19 @@ fn separate(submissions: [Submission], attempts: [Size]) -> List<Group> {
         == attempts[..done].count(member => member == one)
     }
 
-    texts.get_or_insert(owners[done], []).push(at)
+    texts.get_or_insert(numbers[done], []).push(at)
   }
 
   texts.values().map(own => group_of(submissions, own))
+}
+
+// Returns a number for each attempt, which it shares with the others of its text. Returns none if
+// the texts can't be told apart.
+fn text_numbers(submissions: [Submission], attempts: [Size]) -> List<Size>? {
+  sends = List.filled_by(attempts.size, at => sendings.send_of(submissions[attempts[at]], at))
+  found = try sendings.read(sends, submissions[attempts[0]].segment_count())
+  if not tangles.can_tell_apart(found) { return none }
+  joins.text_numbers(sends, found)
 }
 
 fn group_of(submissions: [Submission], attempts: [Size]) -> Group {

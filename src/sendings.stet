@@ -1,8 +1,7 @@
-// Tells apart texts that share a reference, by reading their attempts as sendings. A sending is a
-// text's segments in order on one connection, with their own retries.
-import ./joins
+// Reads the attempts that share a reference as sendings. A sending is a text's segments in order on
+// one connection, with their own retries. This is the first of NOTES.md's three steps, and
+// plans.tests has the notation of the examples.
 import ./submissions { Piece, Submission }
-import ./tangles
 
 // One attempt. `at` is its position among those that share the reference.
 pub data Send {
@@ -14,12 +13,24 @@ pub data Send {
   is_refused: Bool,
 }
 
+pub fn send_of(submission: Submission, at: Size) -> Send {
+  Send {
+    at,
+    piece: submission.piece(),
+    file: submission.place.file,
+    connection: submission.connection,
+    is_accepted: submission.answer is :accepted(_),
+    is_refused: submission.answer is :rejected(_) | :throttled,
+  }
+}
+
 pub type Sending {
   pub readonly total: Int,
   pub readonly sends: List<Send> = [],
   pub readonly latest: List<Send> = [],  // The last attempt at each of the segments that it got to.
-  is_overtaken: Bool = false,            // Another's retry came in place of its next segment.
-  // All its segments were retried, and this attempt went on.
+
+  // If a later sending retried all of its segments and then went on, this is the attempt with which
+  // it did so, as A2 is in `A1# B1 B2 A1 A2`.
   pub readonly resumed_at: Size? = none,
 }
 
@@ -40,11 +51,8 @@ pub fn Sending.shares_connection(self, other: Sending) -> Bool {
 pub fn Sending.wording(self) -> List<Piece> { @latest.map(send => send.piece) }
 pub fn Sending.is_whole(self) -> Bool { @latest.size == @total }
 
-fn Sending.goes_on_with(self, piece: Piece) -> Bool {
-  piece.number == @latest.size + 1 and not @is_overtaken
-}
-
-// A refusal explains why it isn't whole.
+// A refusal explains why it isn't whole. Of three segments, that can be the furthest one's
+// (`A1 A2#`) or the last attempt's (`A1# A2 A1#`).
 pub fn Sending.stops(self) -> Bool {
   not @is_whole() and (@latest[@latest.size - 1].is_refused or @sends[@sends.size - 1].is_refused)
 }
@@ -60,125 +68,142 @@ pub fn Sending.allows(self, piece: Piece) -> Bool {
   @latest.get(piece.number - 1) is not some(send) or send.piece == piece
 }
 
-// Returns a number for each attempt, which it shares with the others of its text. Returns none if
-// the texts can't be told apart.
-pub fn owners(submissions: [Submission], attempts: [Size]) -> List<Size>? {
-  total = Int(submissions[attempts[0]].segment_count())
-  sends = List.filled_by(attempts.size, at => send_of(submissions[attempts[at]], at))
-  var split = Split { total }
-  for stretch in sends.chunks_by(send => send.connection) {
-    if not split.add_connection(stretch) { return none }
+// Returns the sendings of texts that have `total` segments, or none if a segment is out of order.
+pub fn read(sends: [Send], total: Int) -> List<Sending>? {
+  var sendings = List<Sending>()
+  for connection in sends.chunks_by(send => send.connection) {
+    var reader = Reader { total }
+    for send in connection {
+      if not reader.read(send) { return none }
+    }
+
+    sendings.append(take reader.sendings)
   }
 
-  if not tangles.can_tell_apart(split.sendings) { return none }
-  joins.text_numbers(sends, split.sendings)
+  sendings
 }
 
-fn send_of(submission: Submission, at: Size) -> Send {
-  Send {
-    at,
-    piece: submission.piece(),
-    file: submission.place.file,
-    connection: submission.connection,
-    is_accepted: submission.answer is :accepted(_),
-    is_refused: submission.answer is :rejected(_) | :throttled,
-  }
-}
-
-// The sendings of one reference, which are named by their positions.
-type Split {
+// Reads one connection. Its sendings are named by their positions, and the last is the current one.
+type Reader {
   total: Int,
   sendings: List<Sending> = [],
-
-  // These two are about the connection that's being read.
-  owed: Map<Piece, Size> = Map(),  // The sending that has yet to get each of these accepted.
-  replay: Replay? = none,
+  next_number: Int? = none,              // The current sending can go on with this segment.
+  unaccepted: Map<Piece, Size> = Map(),  // The sending that each of these could be a retry for.
+  retry_run: RetryRun? = none,
 }
 
-// A run of retries, in order from a sending's first segment. They may turn out to be a new sending.
-// `start` is where they begin among its sends, and `reached` is the highest segment so far.
-data Replay { sending: Size, start: Size, reached: Int }
+// The attempts just before, if they're all retries for one sending, in order from its segment 1.
+// They're its own retries if the run ends there (`A1# A2 A1`), and the start of a new sending if it
+// goes on (`A1# A2 A1 A2`).
+data RetryRun {
+  sending: Size,
+  start: Size,   // This is where they begin among that sending's attempts.
+  reached: Int,  // This is the highest segment so far.
+}
 
-// Returns false if a segment is out of order. A retry may come at any later time on its connection.
-fn Split.add_connection(edit self, stretch: [Send]) -> Bool {
-  from stretch
+// What an attempt is to the sendings before it.
+type Role =
+  | first_segment
+  | next_segment
+  | retry(sending: Size)
+  | past_retries(RetryRun)  // It shows that the run began a new sending.
+  | out_of_order
 
-  if stretch[0].piece.number != 1 { return false }
+// Returns false if the segment is out of order.
+fn Reader.read(edit self, send: Send) -> Bool {
+  from send
 
-  for send in stretch {
-    debtor = @owed.swap_remove(send.piece)
-    replay = @replay.take()
-    if debtor is some(retried) and @is_retry(send.piece, retried, replay) {
-      @replay = @replay_after(send.piece, retried, replay)
-      @add(retried, send)
-      edit current = @sendings[@sendings.size - 1]
-      if current.goes_on_with(send.piece) { current.is_overtaken = true }
-      continue
-    }
-
-    if send.piece.number == 1 {
+  run = @retry_run.take()
+  match @role_of(send.piece, @unaccepted.swap_remove(send.piece), run) {
+    :first_segment => {
       @sendings.push(Sending { total: @total })
-    } else if replay is some(run) and @begins_anew(run, send.piece) {
-      @split_off(run, send)
-    } else if not @current().goes_on_with(send.piece) {
-      return false
+      @go_on(send)
     }
-
-    @add(@sendings.size - 1, send)
+    :next_segment => @go_on(send)
+    :retry(sending) => @retry(sending, send, run)
+    :past_retries(retries) => {
+      @split_off(retries, send)
+      @go_on(send)
+    }
+    :out_of_order => return false
   }
 
-  @owed = Map()
-  @replay = none
   true
 }
 
-fn Split.current(self) -> read Sending { @sendings[@sendings.size - 1] }
+// `waiting` is the sending that has yet to get this piece accepted, if any has.
+fn Reader.role_of(self, piece: Piece, waiting: Size?, run: RetryRun?) -> Role {
+  is_next = @next_number == piece.number
 
-fn Split.add(edit self, owner: Size, send: Send) {
-  from send
+  // A run takes its next segment only if that has its own sending's words. Other words can be the
+  // current sending's (`A1# A2 B1# A1 B2`).
+  if run is some(retries)
+      and piece.number == retries.reached + 1
+      and @sendings[retries.sending].allows(piece) {
+    // That wasn't accepted either, so it's one more retry (`A1# A2# A1 A2`).
+    if waiting == retries.sending { return :retry(retries.sending) }
 
-  @sendings[owner].add(send)
-  if not send.is_accepted { @owed[send.piece] = owner }
-}
-
-// A segment that `debtor` is owed goes on with the current sending if it can, except in a replay.
-fn Split.is_retry(self, piece: Piece, debtor: Size, replay: Replay?) -> Bool {
-  if replay is some(run) and @extends(run, piece) { return debtor == run.sending }
-  not @current().goes_on_with(piece)
-}
-
-fn Split.extends(self, run: Replay, piece: Piece) -> Bool {
-  piece.number == run.reached + 1 and @sendings[run.sending].allows(piece)
-}
-
-fn Split.replay_after(self, piece: Piece, retried: Size, before: Replay?) -> Replay? {
-  if piece.number == 1 {
-    // No sending can begin in the middle of another.
-    if not @current().is_finished() { return none }
-    return Replay { sending: retried, start: @sendings[retried].sends.size, reached: 1 }
+    // The current sending was retried, and just goes on (`A1# A1 A2`).
+    if is_next and retries.sending == @sendings.size - 1 { return :next_segment }
+    return :past_retries(retries)
   }
 
+  // Going on comes before an earlier sending's retry, so `A1 A2# A1 A2` is two sendings.
+  if is_next { return :next_segment }
+
+  // A retry may come at any later time on its connection (`A1 A2# B1 B2 A2`).
+  if waiting is some(sending) { return :retry(sending) }
+  if piece.number == 1 { :first_segment } else { :out_of_order }
+}
+
+fn Reader.go_on(edit self, send: Send) {
+  from send
+
+  @add(@sendings.size - 1, send)
+  @next_number = send.piece.number + 1
+}
+
+fn Reader.retry(edit self, sending: Size, send: Send, run: RetryRun?) {
+  from send
+
+  @retry_run = @run_after(send.piece, sending, run)
+  @add(sending, send)
+
+  // It came in place of the current sending's next segment, so that one can't go on. Otherwise a
+  // repeat could pass for B2 in `A1# A2# B1# A1 A2 A2`.
+  if @next_number == send.piece.number { @next_number = none }
+}
+
+fn Reader.add(edit self, sending: Size, send: Send) {
+  from send
+
+  @sendings[sending].add(send)
+  if not send.is_accepted { @unaccepted[send.piece] = sending }
+}
+
+// Returns the run that there is after `piece` is retried for `sending`.
+fn Reader.run_after(self, piece: Piece, sending: Size, before: RetryRun?) -> RetryRun? {
+  if piece.number == 1 {
+    // No sending can begin in the middle of another, so the last T2 is B's in `A1# T2 B1 A1 T2`.
+    if not @sendings[@sendings.size - 1].is_finished() { return none }
+    return RetryRun { sending, start: @sendings[sending].sends.size, reached: 1 }
+  }
+
+  // The run may retry its own segments as it goes (`A1# A2# B1# A1 A2# A2 A3`).
   run = try before
-  if run.sending != retried or piece.number > run.reached + 1 { return none }
-  Replay { ..run, reached: max(run.reached, piece.number) }
+  if run.sending != sending or piece.number > run.reached + 1 { return none }
+  RetryRun { ..run, reached: max(run.reached, piece.number) }
 }
 
-// The replay has come to a segment that's no retry, and isn't simply going on with the current one.
-fn Split.begins_anew(self, run: Replay, piece: Piece) -> Bool {
-  @extends(run, piece)
-    and not (run.sending == @sendings.size - 1 and @current().goes_on_with(piece))
-}
-
-// Makes the replay's sends into a new sending, which `next` will go on with.
-fn Split.split_off(edit self, run: Replay, next: Send) {
-  new = @sendings.size
-  replayed = replace(edit @sendings[run.sending], Sending { total: @total })
-  for send in replayed.sends[..run.start] { @sendings[run.sending].add(send) }
-  if next.piece.number > replayed.latest.size { @sendings[run.sending].resumed_at = next.at }
+// Moves the run's attempts to a new sending, which `next` will go on with.
+fn Reader.split_off(edit self, run: RetryRun, next: Send) {
+  retried = replace(edit @sendings[run.sending], Sending { total: @total })
+  for send in retried.sends[..run.start] { @sendings[run.sending].add(send) }
+  if next.piece.number > retried.latest.size { @sendings[run.sending].resumed_at = next.at }
 
   @sendings.push(Sending { total: @total })
-  for send in replayed.sends[run.start..] {
-    _ = @owed.swap_remove(send.piece)
-    @add(new, send)
+  for send in retried.sends[run.start..] {
+    _ = @unaccepted.swap_remove(send.piece)
+    @add(@sendings.size - 1, send)
   }
 }

@@ -11,6 +11,36 @@ fn texts(plan: Str, total: u8 = 2) -> Text {
   shown.join(", ")
 }
 
+// Returns the words of each sending's attempts, before any are told apart or joined.
+fn as_read(plan: Str, total: u8) -> Text {
+  submitted = plans.submissions_of(plan, total)
+  sends = List.filled_by(submitted.size, at => send_of(submitted[at], at))
+  found = read(sends, total) else return "out of order"
+  shown = found.map(sending => {
+    listed = plans.words_at(plan, sending.sends.map(send => send.at)).join(" ")
+    if sending.stops() { "{listed} stops" } else { listed }
+  })
+
+  shown.join(", ")
+}
+
+test as_read {
+  "A1 A2#", 3                   => "A1 A2# stops"
+  "A1# A2 A1#", 3               => "A1# A2 A1# stops"
+  "A1# A2 A1", 2                => "A1# A2 A1"
+  "A1# A2 A1 A2", 2             => "A1# A2, A1 A2"
+  "A1# B1 B2 A1 A2", 2          => "A1# stops, B1 B2, A1 A2"
+  "A1# A2 B1# A1 B2", 2         => "A1# A2 A1, B1# B2"
+  "A1# A2# A1 A2", 2            => "A1# A2# A1 A2"
+  "A1# A1 A2", 2                => "A1# A1 A2"
+  "A1 A2# A1 A2", 2             => "A1 A2#, A1 A2"
+  "A1 A2# B1 B2 A2", 2          => "A1 A2# A2, B1 B2"
+  "A1# A2# B1# A1 A2 A2", 2     => "out of order"
+  "A1# T2 B1 A1 T2", 2          => "A1# T2 A1, B1 T2"
+  "A1# A2# B1# A1 A2# A2 A3", 3 => "A1# A2# stops, B1# stops, A1 A2# A2 A3"
+  "A1 A2# / A2", 2              => "out of order"
+}
+
 fn with_stops(plan: Str) -> Text { texts(plan) }
 
 test with_stops {
