@@ -28,7 +28,7 @@ spec fn may_share_text(a: Submission, b: Submission) -> Bool {
     and p.total > 1
 }
 
-pub spec fn is_one_text(submissions: [Submission], attempts: [Size]) -> Bool {
+pub spec fn belong_together(submissions: [Submission], attempts: [Size]) -> Bool {
   every at in attempts {
     at < submissions.size and every other in attempts {
       other < submissions.size
@@ -54,7 +54,7 @@ pub spec fn belongs_in_message(submission: Submission) -> Bool {
 
 pub spec fn is_text(submissions: [Submission], group: Group) -> Bool {
   group.attempts.size > 0
-    and is_one_text(submissions, group.attempts)
+    and belong_together(submissions, group.attempts)
     and (every at in group.attempts { belongs_in_message(submissions[at]) })
     // Where two texts are seen to be mixed, the group says so.
     and (group.is_tangled or has_one_wording(submissions, group.attempts))
@@ -84,7 +84,7 @@ pub fn group(submissions: [Submission]) -> List<Group> {
 }
 
 pub fn group_with_throttled(submissions: [Submission]) -> List<Group> {
-  claim every each in result { is_one_text(submissions, each.attempts) }
+  claim every each in result { belong_together(submissions, each.attempts) }
   claim every each in result {
     every at in each.attempts { submissions[at].content is not none }
   }

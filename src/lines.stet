@@ -23,10 +23,10 @@ pub data Line {
   reason: Text?,
 }
 
-spec fn is_one_text(submissions: [Submission], group: Group) -> Bool {
-  retries.is_one_text(submissions, group.attempts)
+spec fn may_be_one_line(submissions: [Submission], group: Group) -> Bool {
+  retries.is_one_part_text(submissions, group.attempts)
     or (group.attempts.size > 0
-      and grouping.is_one_text(submissions, group.attempts)
+      and grouping.belong_together(submissions, group.attempts)
       and every at in group.attempts { submissions[at].segment_count() > 1 })
 }
 
@@ -38,7 +38,7 @@ spec fn is_accepted(submissions: [Submission], group: Group, number: Int) -> Boo
 
 spec fn is_true_of(seen: Traffic, line: Line) -> Bool {
   sends = seen.submissions
-  is_one_text(sends, line.group)
+  may_be_one_line(sends, line.group)
     and (every at in line.group.attempts {
       sends[at].content?.sender == line.sender
         and sends[at].content?.recipient == line.recipient
@@ -96,7 +96,7 @@ pub fn of(seen: Traffic) -> List<Line> {
 }
 
 fn texts(submissions: [Submission]) -> List<Group> {
-  claim every group in result { is_one_text(submissions, group) }
+  claim every group in result { may_be_one_line(submissions, group) }
   claim every at: Size {
     grouping.times_grouped(result, at)
       == Int(at < submissions.size and submissions[at].content is not none)
@@ -118,7 +118,7 @@ fn texts(submissions: [Submission]) -> List<Group> {
 
     if submissions[group.attempts[0]].segment_count() == 1 { continue }
 
-    prove is_one_text(submissions, group)
+    prove may_be_one_line(submissions, group)
     groups.push(group)
   }
 
@@ -127,7 +127,7 @@ fn texts(submissions: [Submission]) -> List<Group> {
 }
 
 fn line(seen: Traffic, ledger: Ledger, group: Group) -> Line {
-  proved require is_one_text(seen.submissions, group)
+  proved require may_be_one_line(seen.submissions, group)
   proved require outcomes.is_settled(ledger, seen.submissions, seen.receipts)
   claim result.group == group and is_true_of(seen, result)
   claim has_its_status(seen.submissions, ledger, result)

@@ -1,6 +1,6 @@
 // Writes the report's entries for a person to read.
 import printf
-import ./contents { Contents, Row }
+import ./outline { Outline, Row }
 import ./messages { Status }
 import ./report { Attempt, Entry, Location, MessageEntry, ReceiptEntry, ThrottledEntry }
 
@@ -13,13 +13,13 @@ table heading(row: Row) -> Str {
 }
 
 // Returns the lines of the row at `at`, after a heading if it's the first of its kind.
-pub fn of_row(contents: Contents, at: Int) -> Text {
-  claim result.ends_with(indented(describe(report.entry(contents, contents.rows[at]))))
+pub fn of_row(outline: Outline, at: Int) -> Text {
+  claim result.ends_with(indented(describe(report.entry(outline, outline.rows[at]))))
 
-  row = contents.rows[at]
-  lines = indented(describe(report.entry(contents, row)))
+  row = outline.rows[at]
+  lines = indented(describe(report.entry(outline, row)))
   if at == 0 { return "{heading(row)}\n{lines}" }
-  if heading(contents.rows[at - 1]) == heading(row) { lines } else { "\n{heading(row)}\n{lines}" }
+  if heading(outline.rows[at - 1]) == heading(row) { lines } else { "\n{heading(row)}\n{lines}" }
 }
 
 // Addresses and identifiers come from outside, and could hold line breaks or terminal escapes.

@@ -4,7 +4,7 @@ import cli
 import io
 import json
 import system
-import ./contents { Contents }
+import ./outline { Outline }
 import ./copies
 import ./customers { Customers, Mistake }
 import ./lines
@@ -114,11 +114,11 @@ fn read_sessions(inputs: [Input], carriers: [Carrier]) -> Traffic {
     }
   }
 
-  seen.set_copies_aside()
+  seen.finish()
   seen
 }
 
-fn print_report(listed: Contents, as_json: Bool) {
+fn print_report(listed: Outline, as_json: Bool) {
   claim if succeeds {
     if as_json {
       output.print_json(listed) returned _
@@ -197,7 +197,7 @@ fn main() -> u8 {
       return complain(3, "the output is incomplete: {e}")
     }
   } else {
-    print_report(contents.of(seen), options.json) catch e {
+    print_report(outline.of(seen), options.json) catch e {
       return complain(3, "the report is incomplete: {e}")
     }
   }

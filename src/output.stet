@@ -1,43 +1,41 @@
 // Prints the report, the totals or a statement, and saves the statements.
 import io
 import json
-import ./contents { Contents, Row }
+import ./outline { Outline, Row }
 import ./listing
 import ./report
 import ./statements { Accounts }
 
-fn json_line(contents: Contents, row: Row) -> Text {
-  "{json.encode(report.entry(contents, row))}\n"
-}
+fn json_line(outline: Outline, row: Row) -> Text { "{json.encode(report.entry(outline, row))}\n" }
 
-pub fn print_json(contents: Contents) {
+pub fn print_json(outline: Outline) {
   // It prints each row's entry once, and nothing else.
   claim if succeeds {
-    io.printed() == contents.rows.flat_map(row => json_line(contents, row).bytes)
+    io.printed() == outline.rows.flat_map(row => json_line(outline, row).bytes)
   }
 
-  io.with_stdout(add => for row in contents.rows { add(json_line(contents, row)) })
+  io.with_stdout(add => for row in outline.rows { add(json_line(outline, row)) })
 }
 
-pub fn print_listing(contents: Contents) {
+pub fn print_listing(outline: Outline) {
   // It prints each row's lines once, and then the totals.
   claim if succeeds {
     io.printed()
-      == range_list(0, contents.rows.size).flat_map(at => listing.of_row(contents, at).bytes)
-        + listing.summary(contents.rows).bytes
+      == range_list(0, outline.rows.size).flat_map(at => listing.of_row(outline, at).bytes)
+        + listing.summary(outline.rows).bytes
   }
 
-  print_rows(contents)
-  io.with_stdout(add => add(listing.summary(contents.rows)))
+  print_rows(outline)
+  io.with_stdout(add => add(listing.summary(outline.rows)))
 }
 
-fn print_rows(contents: Contents) {
+fn print_rows(outline: Outline) {
   claim if succeeds {
     io.printed()
-      == range_list(0, contents.rows.size).flat_map(at => listing.of_row(contents, at).bytes)
+      == range_list(0, outline.rows.size).flat_map(at => listing.of_row(outline, at).bytes)
   }
 
-  io.with_stdout(add => for at in 0..contents.rows.size { add(listing.of_row(contents, at)) })
+  io.with_stdout(add => for at in 0..outline.rows.size { add(listing.of_row(outline, at)) })
 }
 
 // Prints the totals if no customer is named.

@@ -1,6 +1,6 @@
 // Spells out each row of the report as an entry, whose fields are also the JSON output's.
 import json { Json }
-import ./contents { Contents, Row }
+import ./outline { Outline, Row }
 import ./messages { Message, Status }
 import ./outcomes { Ledger, Outcome }
 import ./submissions { Place }
@@ -78,15 +78,15 @@ pub data UnmatchedReply {
 pub data ProblemEntry { at: Location, message: Text }
 
 // The entry says what the row stands for, and leaves out none of its submissions or receipts.
-pub spec fn shows(shown: Entry, contents: Contents, row: Row) -> Bool {
-  seen = contents.seen
+pub spec fn shows(shown: Entry, outline: Outline, row: Row) -> Bool {
+  seen = outline.seen
   match (shown, row) {
-    (:message(it), :message(text)) => shows_message(it, seen, contents.ledger, text)
+    (:message(it), :message(text)) => shows_message(it, seen, outline.ledger, text)
     (:throttled(it), :throttled(attempt)) => seen.submissions.get(attempt.at) is some(submission)
       and shows_place(it.at, seen, submission.place)
       and it.resubmitted == attempt.is_resubmitted
     (:unmatched_receipt(it), :unmatched_receipt(at)) => shows_receipt(it.receipt, seen, at)
-      and (it.reason == :ambiguous) == (contents.ledger.fits.get(at) is some(:several(_, _)))
+      and (it.reason == :ambiguous) == (outline.ledger.fits.get(at) is some(:several(_, _)))
     (:unmatched_reply(it), :unmatched_reply(at)) =>
       seen.stray_replies.get(at) is some(reply) and shows_place(it.at, seen, reply.place)
     (:problem(it), :problem(at)) => seen.problems.get(at) is some(problem)
@@ -136,12 +136,12 @@ spec fn shows_place(shown: Location, seen: Traffic, place: Place) -> Bool {
   seen.files.get(place.file)?.name == shown.file and shown.offset == place.offset
 }
 
-pub fn entry(contents: Contents, row: Row) -> Entry {
-  claim shows(result, contents, row)
+pub fn entry(outline: Outline, row: Row) -> Entry {
+  claim shows(result, outline, row)
 
   // The status that goes out is the one that was proved.
-  claim if contents.rows.has(row) and row is :message(text) and result is :message(shown) {
-    spec seen = contents.seen
+  claim if outline.rows.has(row) and row is :message(text) and result is :message(shown) {
+    spec seen = outline.seen
     (if shown.status == :delivered {
       messages.is_confirmed(seen.submissions, seen.receipts, text.group)
     })
@@ -150,11 +150,11 @@ pub fn entry(contents: Contents, row: Row) -> Entry {
       }
   }
 
-  seen = contents.seen
+  seen = outline.seen
   match row {
-    :message(message) => :message(message_entry(seen, contents.ledger, message))
+    :message(message) => :message(message_entry(seen, outline.ledger, message))
     :throttled(throttled) => :throttled(throttled_entry(seen, throttled))
-    :unmatched_receipt(at) => :unmatched_receipt(unmatched_receipt(seen, contents.ledger, at))
+    :unmatched_receipt(at) => :unmatched_receipt(unmatched_receipt(seen, outline.ledger, at))
     :unmatched_reply(at) => :unmatched_reply(unmatched_reply(seen, seen.stray_replies[at]))
     :problem(at) => {
       problem = seen.problems[at]

@@ -19,7 +19,7 @@ spec fn are_alike(a: Submission, b: Submission) -> Bool {
 }
 
 // The attempts are alike, and the carrier accepted at most one.
-pub spec fn is_one_text(submissions: [Submission], attempts: [Size]) -> Bool {
+pub spec fn is_one_part_text(submissions: [Submission], attempts: [Size]) -> Bool {
   attempts.size > 0 and every at in attempts {
     at < submissions.size and every other in attempts {
       other < submissions.size
@@ -34,7 +34,7 @@ pub spec fn is_one_text(submissions: [Submission], attempts: [Size]) -> Bool {
 
 // Returns a group for each one-part text, with its throttled attempts.
 pub fn one_part_texts(submissions: [Submission]) -> List<Group> {
-  claim every each in result { is_one_text(submissions, each.attempts) }
+  claim every each in result { is_one_part_text(submissions, each.attempts) }
   claim every at: Size {
     grouping.times_grouped(result, at)
       == Int(at < submissions.size and is_one_part(submissions[at]))
@@ -57,7 +57,7 @@ pub fn one_part_texts(submissions: [Submission]) -> List<Group> {
   var groups = List<Group>()
   batches = alike.values()
   for done, sends in batches {
-    invariant every each in groups { is_one_text(submissions, each.attempts) }
+    invariant every each in groups { is_one_part_text(submissions, each.attempts) }
     invariant every one: Size {
       grouping.times_grouped(groups, one)
           + batches[done..].sum(rest => rest.count(send => send == one))
@@ -84,7 +84,7 @@ fn join(submissions: [Submission], sends: [Size]) -> List<Group> {
     }
   }
 
-  claim every each in result { is_one_text(submissions, each.attempts) }
+  claim every each in result { is_one_part_text(submissions, each.attempts) }
   claim every at: Size {
     grouping.times_grouped(result, at) == sends.count(send => send == at)
   }

@@ -1,5 +1,5 @@
 // Builds traffic for tests, as the command does.
-import ./contents
+import ./outline
 import ./lines
 import ./profiles
 import ./report { Entry }
@@ -24,7 +24,7 @@ pub fn of_sessions(sessions: [Session], profiles_json: Str = decimal_profiles) -
     seen.add_file("file{at}", carrier, session.bytes)
   }
 
-  seen.set_copies_aside()
+  seen.finish()
   seen
 }
 
@@ -36,7 +36,7 @@ pub fn of_files(files: [List<u8>]) -> Traffic {
 pub fn of_pdus(pdus: [List<u8>]) -> Traffic { of_files([pdus.flat_map(pdu => pdu)]) }
 
 pub fn entries_of(seen: Traffic) -> List<Entry> {
-  listed = contents.of(seen)
+  listed = outline.of(seen)
   listed.rows.map(row => report.entry(listed, row))
 }
 

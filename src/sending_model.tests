@@ -1,6 +1,6 @@
 // Generates texts that share a reference and are sent one after another, and compares their lines
 // with what's known to have happened. No two of these texts have a segment's words in common.
-import ./contents
+import ./outline
 import ./lines
 import ./plans
 import ./samples { bill_of, of_files }
@@ -170,7 +170,7 @@ test "texts get the lines and messages that they would with their own references
   together = of_files(plans.sessions(words, total))
   apart = of_files(plans.sessions(words, total, has_own_references: true))
   expect lines.of(together) == lines.of(apart)
-  expect contents.of(together).rows == contents.of(apart).rows
+  expect outline.of(together).rows == outline.of(apart).rows
 }
 
 // One of the segments that were sent, sent again after one of the sendings.

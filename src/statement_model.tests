@@ -1,6 +1,6 @@
 // Compares the statements and the totals with a slow, plain model, on generated sessions. The model
 // is told which segments make each multipart text, and the last test holds that to the report.
-import ./contents
+import ./outline
 import ./customers
 import ./grouping
 import ./lines
@@ -200,7 +200,7 @@ test "they agree with it when all the sends have one sender and wording" (files:
 
 test "each multipart message of the report is a line, with the same status" (files: Files) {
   seen = traffic_of(files)
-  reported = contents.of(seen).rows.filter_map(row => {
+  reported = outline.of(seen).rows.filter_map(row => {
     :message(text) = row else return none
     if text.segment_count == 1 { none } else { (text.group.attempts, text.status) }
   })

@@ -175,9 +175,10 @@ pub fn Traffic.add_file(edit self, name: Str, carrier: Carrier, bytes: [u8]) {
   @close(edit session)
 }
 
-// Call this once all the files are in. Like a damaged submit_sm, a copy becomes a problem and keeps
-// its identifier, so a receipt that quotes that fits two submissions.
-pub fn Traffic.set_copies_aside(edit self) {
+// Call this once all the files are in. It sets each copy aside, and then sorts all of the problems
+// by file and position. Like a damaged submit_sm, a copy becomes a problem and keeps its
+// identifier, so a receipt that quotes that fits two submissions.
+pub fn Traffic.finish(edit self) {
   claim if (old self).is_sound() { @is_sound() }
   claim @files == old @files and @receipts == old @receipts and @stray_replies == old @stray_replies
 

@@ -14,7 +14,7 @@ pub type Row =
   | unmatched_reply(Size)
   | problem(Size)
 
-pub type Contents {
+pub type Outline {
   pub readonly seen: Traffic,
   pub readonly ledger: Ledger,
   pub readonly rows: List<Row>,
@@ -73,7 +73,7 @@ pub spec fn is_under_message(seen: Traffic, ledger: Ledger, receipt: Size) -> Bo
   ledger.fits.get(receipt) is some(:only(one)) and seen.submissions.get(one)?.content is not none
 }
 
-pub fn of(take seen: Traffic) -> Contents {
+pub fn of(take seen: Traffic) -> Outline {
   proved require seen.is_sound()
   claim identical(result.seen, seen)
 
@@ -82,7 +82,7 @@ pub fn of(take seen: Traffic) -> Contents {
   rows.append(throttled_rows(seen))
   rows.append(unmatched_receipt_rows(seen, ledger))
   rows.append(other_rows(seen))
-  Contents { seen, ledger, rows }
+  Outline { seen, ledger, rows }
 }
 
 fn message_rows(seen: Traffic) -> (Ledger, List<Row>) {
