@@ -14,6 +14,11 @@ pub data Group {
 // What the segments of one text have in common.
 data Label { carrier: Int, sender: Text, recipient: Text, reference: Reference, total: u8 }
 
+// It's a segment of a multipart text.
+pub spec fn is_segment(submission: Submission) -> Bool {
+  submission.content is not none and submission.segment_count() > 1
+}
+
 // Both are segments, with the same carrier, sender, recipient, reference and total.
 spec fn may_share_text(a: Submission, b: Submission) -> Bool {
   a.content is some(x)
@@ -74,19 +79,44 @@ pub fn group(submissions: [Submission]) -> List<Group> {
     times_grouped(result, at) == Int(at < submissions.size and belongs_in_message(submissions[at]))
   }
 
-  var groups = group_with_throttled(submissions)
+  var groups = multipart_texts(submissions)
 
   // Throttled attempts stay until now, because they too can show that a reference was reused.
   drop_throttled(submissions, edit groups)
   groups.retain(each => not each.attempts.is_empty())
+  groups.append(one_part_messages(submissions))
   groups.sort_by_int(each => each.attempts[0])
   groups
 }
 
-pub fn group_with_throttled(submissions: [Submission]) -> List<Group> {
-  claim every each in result { belong_together(submissions, each.attempts) }
+// In the report, each one-part send is a message by itself.
+fn one_part_messages(submissions: [Submission]) -> List<Group> {
+  claim every each in result { is_text(submissions, each) }
+  claim every at: Size {
+    times_grouped(result, at) == Int(
+      at < submissions.size
+        and belongs_in_message(submissions[at])
+        and not is_segment(submissions[at])
+    )
+  }
+
+  var groups = List<Group>()
+  for at, submission in submissions {
+    if submission.content is none or submission.answer is :throttled { continue }
+    if submission.segment_count() == 1 { groups.push(Group { attempts: [at] }) }
+  }
+
+  groups
+}
+
+// Returns a group for each multipart text, with its throttled attempts.
+pub fn multipart_texts(submissions: [Submission]) -> List<Group> {
   claim every each in result {
-    every at in each.attempts { submissions[at].content is not none }
+    each.attempts.size > 0 and belong_together(submissions, each.attempts)
+  }
+
+  claim every each in result {
+    every at in each.attempts { is_segment(submissions[at]) }
   }
 
   claim every each in result {
@@ -94,33 +124,29 @@ pub fn group_with_throttled(submissions: [Submission]) -> List<Group> {
   }
 
   claim every at: Size {
-    times_grouped(result, at) == Int(at < submissions.size and submissions[at].content is not none)
+    times_grouped(result, at) == Int(at < submissions.size and is_segment(submissions[at]))
   }
 
-  var groups = List<Group>(), by_label = Map<Label, List<Size>>()
+  var by_label = Map<Label, List<Size>>()
   for at, submission in submissions {
     invariant every label, attempts in by_label {
       every member in attempts { member < at and label_of(submissions[member]) == label }
     }
 
     invariant every one: Size {
-      times_grouped(groups, one)
-          + by_label.values().sum(attempts => attempts.count(member => member == one))
-        == Int(one < at and submissions[one].content is not none)
+      by_label.values().sum(attempts => attempts.count(member => member == one))
+        == Int(one < at and is_segment(submissions[one]))
     }
 
-    if label_of(submission) is some(label) {
-      by_label.get_or_insert(label, []).push(at)
-    } else if submission.content is not none {
-      groups.push(Group { attempts: [at] })
-    }
+    if label_of(submission) is some(label) { by_label.get_or_insert(label, []).push(at) }
   }
 
+  var groups = List<Group>()
   labeled = by_label.values()
   for done, attempts in labeled {
     invariant every one: Size {
       times_grouped(groups, one) + labeled[done..].sum(rest => rest.count(member => member == one))
-        == Int(one < submissions.size and submissions[one].content is not none)
+        == Int(one < submissions.size and is_segment(submissions[one]))
     }
 
     groups.append(separate(submissions, attempts))

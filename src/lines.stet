@@ -103,25 +103,7 @@ fn texts(submissions: [Submission]) -> List<Group> {
   }
 
   var groups = retries.one_part_texts(submissions)
-
-  // This has a group for each one-part send too, which those above replace.
-  others = grouping.group_with_throttled(submissions)
-  for done, group in others {
-    invariant every at: Size {
-      grouping.times_grouped(groups, at)
-        == if submissions.get(at)?.segment_count() == 1 {
-          Int(submissions[at].content is not none)
-        } else {
-          grouping.times_grouped(others[..done], at)
-        }
-    }
-
-    if submissions[group.attempts[0]].segment_count() == 1 { continue }
-
-    prove may_be_one_line(submissions, group)
-    groups.push(group)
-  }
-
+  groups.append(grouping.multipart_texts(submissions))
   groups.sort_by_int(group => group.attempts[0])
   groups
 }

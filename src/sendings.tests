@@ -3,7 +3,7 @@ import ./plans
 
 // Returns the words of each text's attempts. plans.tests has the notation.
 fn texts(plan: Str, total: u8 = 2) -> Text {
-  groups = grouping.group_with_throttled(plans.submissions_of(plan, total))
+  groups = grouping.multipart_texts(plans.submissions_of(plan, total))
   shown = groups.sorted_by(group => group.attempts[0]).map(group => {
     if group.is_tangled { "tangled" } else { plans.words_at(plan, group.attempts).join(" ") }
   })

@@ -96,7 +96,7 @@ fn texts_of(files: Files) -> List<List<Send>> {
     for send in sends { all.push(Attempt { at: all.size, file, send }) }
   }
 
-  groups = grouping.group_with_throttled(traffic_of(files).submissions)
+  groups = grouping.multipart_texts(traffic_of(files).submissions)
   texts = all.group_by(attempt => {
     if attempt.send.number is none { return home_of(all, attempt) }
     group = groups.first_where(each => each.attempts.has(Size(attempt.at))) else panic("it's lost")
