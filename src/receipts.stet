@@ -1,11 +1,11 @@
-// Reads a delivery receipt, from its optional parameters and from the text that SMPP 3.4's
-// appendix B suggests: "id:255 sub:001 dlvrd:001 ... stat:DELIVRD err:000 text:Hello".
+// Reads a delivery receipt, from its optional parameters and from the fields in its text.
 import codec
 import time
 import ./fields { Fields, latin1 }
 import ./identifiers { Key }
 import ./phones { Phone }
 import ./profiles { Carrier }
+import ./receipt_text
 import ./submissions { Place }
 
 const receipted_message_id_tag = 0x001e
@@ -67,11 +67,11 @@ pub fn reads_like_one(message: Fields) -> Bool {
 // It's a final receipt that gives a state, and each state that it gives is "delivered".
 spec fn says_delivered(message: Fields) -> Bool {
   code = message.parameter(0x0427) else []
-  word = text_field(message.user_data, "stat")
+  word = receipt_text.read(message.user_data).state
   (message.esm_class & 0x3c) != 0x20
     and (code.size > 0 or word is not none)
     and (code.size == 0 or code == [2])
-    and if word is some(given) { means_delivered(given) }
+    and if word is some(given) { means_delivered(latin1(given)) }
 }
 
 spec fn means_delivered(word: Str) -> Bool {
@@ -84,13 +84,14 @@ pub fn read(message: Fields, carrier: Carrier, place: Place) -> Receipt {
   claim result.source == phones.of(message.source)
   claim result.destination == phones.of(message.destination)
 
-  text_id = text_field(message.user_data, "id")
+  written = receipt_text.read(message.user_data)
+  text_id = written.id.map(latin1)
   parameter_id = parameter_id(message)
   var keys = List<Key>()
   if text_id is some(id) and carrier.receipt_key(id) is some(key) { keys.push(key) }
   if parameter_id is some(id) and carrier.parameter_key(id) is some(key) { keys.push_unique(key) }
 
-  (state, verdict) = judge(parameter_state(message), text_state(message))
+  (state, verdict) = judge(parameter_state(message), written.state.map(text_state))
   is_intermediate = (message.esm_class & type_bits) == intermediate_type
   Receipt {
     place,
@@ -99,9 +100,9 @@ pub fn read(message: Fields, carrier: Carrier, place: Place) -> Receipt {
     source: phones.of(message.source),
     destination: phones.of(message.destination),
     state,
-    error: text_field(message.user_data, "err"),
+    error: written.error.map(latin1),
     verdict: if is_intermediate { :interim } else { verdict },
-    done: done_date(message.user_data),
+    done: if written.done is some(digits) { minute_of(digits) } else { none },
   }
 }
 
@@ -118,8 +119,8 @@ fn judge(coded: Reading?, worded: Reading?) -> (Text?, Verdict) {
   }
 }
 
-fn text_state(message: Fields) -> Reading? {
-  word = try text_field(message.user_data, "stat")
+fn text_state(written: [u8]) -> Reading {
+  word = latin1(written)
   state = state_named(word) else return Reading { word, verdict: :unclear }
   Reading { word: state.word, verdict: state.verdict }
 }
@@ -152,49 +153,6 @@ fn parameter_state(message: Fields) -> Reading? {
 fn parameter_id(message: Fields) -> Text? {
   id = fields.identifier_in(try message.parameter(receipted_message_id_tag))
   if id.is_empty() { none } else { id }
-}
-
-fn text_field(text: [u8], name: Str) -> Text? {
-  (before_padding, _) = text.cut(0)
-  var words = before_padding.words()
-  while words.next() is some(word) {
-    (label, some(joined)) = word.cut(':') else continue
-
-    // The rest is the start of the customer's own text, which could say "stat:DELIVRD".
-    if label.equals_no_case_ascii("text") { break }
-    if label.equals_no_case_ascii(name) and value_of(joined, words) is some(value) {
-      return latin1(value)
-    }
-  }
-
-  none
-}
-
-// A field's value is what's joined to its colon, or else the next word, unless that begins a field.
-fn value_of(joined: [u8], take rest: ByteWordParts) -> [u8]? {
-  if not joined.is_empty() { return joined }
-  word = try rest.next()
-  begins_date = (word.equals_no_case_ascii("done") or word.equals_no_case_ascii("submit"))
-    and rest.next() is some(second)
-    and second.first_items(5).equals_no_case_ascii("date:")
-  if begins_date or word.has(':') { none } else { word }
-}
-
-// This field's name is two words, and `submit date:` has the same second one.
-fn done_date(text: [u8]) -> Moment? {
-  (before_padding, _) = text.cut(0)
-  var words = before_padding.words(), follows_done = false
-  while words.next() is some(word) {
-    label = word.first_items(5)
-    if label.equals_no_case_ascii("text:") { break }
-    if follows_done and label.equals_no_case_ascii("date:") {
-      return minute_of(try value_of(word[5..], words))
-    }
-
-    follows_done = word.equals_no_case_ascii("done")
-  }
-
-  none
 }
 
 // Reads YYMMDDhhmm or YYMMDDhhmmss. Returns none unless it's a real date and time.

@@ -97,6 +97,11 @@ test "an empty field or parameter says nothing" {
   expect receipt("id:1 stat:", wire.parameter(0x0427, [2])).verdict == :success
 }
 
+test "of a field that's given twice, the first with a value counts" {
+  found = receipt("id: stat: err: id:1 stat:UNDELIV err:7 id:2 stat:DELIVRD err:8")
+  expect found.id == "1" and found.state == "UNDELIV" and found.error == "7"
+}
+
 test "an intermediate notification is interim, whatever it says" {
   expect receipt("id:1 stat:{each("DELIVRD", "UNDELIV")}", esm_class: 0x20).verdict == :interim
 }
@@ -138,6 +143,9 @@ test done_in {
   "Done Date:2701071205\u{0}padding"            => "2027-01-07T12:05:00.000Z"
   "submit date:2701071159"                      => "none"
   "done stat:DELIVRD submit date:2701071159"    => "none"
+  "done done date:2701071205"                   => "2027-01-07T12:05:00.000Z"
+  "done date: done date:2701071205"             => "none"
+  "done date:x done date:2701071205"            => "none"
   "undone date:2701071205"                      => "none"
   "stat:DELIVRD Text:Hi done date:2701071205"   => "none"
 }
