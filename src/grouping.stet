@@ -111,10 +111,8 @@ fn one_part_messages(submissions: [Submission]) -> List<Group> {
 
 // Returns a group for each multipart text, with its throttled attempts.
 pub fn multipart_texts(submissions: [Submission]) -> List<Group> {
-  claim every each in result {
-    each.attempts.size > 0 and belong_together(submissions, each.attempts)
-  }
-
+  claim every each in result { each.attempts.size > 0 }
+  claim every each in result { belong_together(submissions, each.attempts) }
   claim every each in result {
     every at in each.attempts { is_segment(submissions[at]) }
   }
@@ -130,7 +128,8 @@ pub fn multipart_texts(submissions: [Submission]) -> List<Group> {
   var by_label = Map<Label, List<Size>>()
   for at, submission in submissions {
     invariant every label, attempts in by_label {
-      every member in attempts { member < at and label_of(submissions[member]) == label }
+      attempts.size > 0
+        and every member in attempts { member < at and label_of(submissions[member]) == label }
     }
 
     invariant every one: Size {
@@ -196,6 +195,8 @@ fn label_of(submission: Submission) -> Label? {
 
 // Splits the attempts that share a label into texts.
 fn separate(submissions: [Submission], attempts: [Size]) -> List<Group> {
+  proved require attempts.size > 0
+  claim every each in result { each.attempts.size > 0 }
   claim every at: Size {
     times_grouped(result, at) == attempts.count(member => member == at)
   }
@@ -215,6 +216,7 @@ fn separate(submissions: [Submission], attempts: [Size]) -> List<Group> {
 
   var texts = Map<Size, List<Size>>()
   for done, at in attempts {
+    invariant every _, own in texts { own.size > 0 }
     invariant every one: Size {
       texts.values().sum(own => own.count(member => member == one))
         == attempts[..done].count(member => member == one)
