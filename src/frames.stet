@@ -26,8 +26,6 @@ pub spec fn is_at(frame: Frame, bytes: [u8], at: Int) -> Bool {
 pub fn first(bytes: [u8]) -> Frame {
   claim succeeds == recording.is_whole(bytes, 0)
   claim if succeeds { is_at(result, bytes, 0) }
-  claim if succeeds { header_size <= result.size <= bytes.size }
-  claim if succeeds { result.body == bytes[header_size..result.size] }
 
   size = Int(bytes.be32(0) else fail Fault.cut_short)
   if size < header_size { fail Fault.bad_length }

@@ -157,31 +157,22 @@ pub fn follow(submissions: [Submission], receipts: [Receipt]) -> Findings {
   Findings { ledger, messages }
 }
 
-spec fn has_arrived(
-  submissions: [Submission],
-  settled: [Outcome],
-  group: Group,
-  number: Int,
-) -> Bool {
-  any at in group.attempts {
-    submissions.get(at)?.segment() == number and settled.get(at) == :delivered
-  }
-}
-
 pub fn judge(submissions: [Submission], settled: [Outcome], group: Group) -> Message {
   claim result.group == group
   claim every at in group.attempts {
     at < submissions.size and submissions[at].segment_count() <= result.segment_count
   }
 
-  claim (result.status == :delivered)
-    == (not group.is_tangled and every number in 1..=result.segment_count {
-      has_arrived(submissions, settled, group, number)
-    })
-
   claim result.segment_count == 1
     or any at in group.attempts { submissions[at].segment_count() == result.segment_count }
   claim result.status == status_of_text(submissions, settled, group, result.segment_count)
+
+  // This follows from the claim above, but the proofs of `is_confirmed` are very slow without it.
+  claim if result.status == :delivered {
+    every number in 1..=result.segment_count {
+      has_outcome(submissions, settled, group, number, [:delivered])
+    }
+  }
 
   var segment_count: u8 = 1
   for at in group.attempts {
@@ -205,7 +196,6 @@ pub fn segment_status(
   group: Group,
   number: Int,
 ) -> Status {
-  claim (result == :delivered) == has_arrived(submissions, settled, group, number)
   claim result == status_of_segment(submissions, settled, group, number)
 
   var best = Status.incomplete

@@ -77,7 +77,6 @@ pub spec fn is_settled(ledger: Ledger, submissions: [Submission], receipts: [Rec
 
 pub fn settle(submissions: [Submission], receipts: [Receipt]) -> Ledger {
   claim is_settled(result, submissions, receipts)
-  claim result.outcomes.size == submissions.size and result.credited.size == submissions.size
 
   // A receipt is credited to a submission just when it fits that one alone, isn't too early, and
   // doesn't name another phone.
@@ -125,6 +124,10 @@ pub fn settle(submissions: [Submission], receipts: [Receipt]) -> Ledger {
     invariant outcomes.size == at
     invariant every done, outcome in outcomes { outcome == outcome_of(submissions, receipts, done) }
 
+    prove every number, receipt in receipts {
+      credited[at].has(number) == matching.belongs_to(submissions, at, receipt)
+    }
+
     // A receipt that fits this submission and another has put a key of its own among the disputed.
     prove submission.keys.any(key => disputed.has(key)) == is_disputed(submissions, receipts, at)
     outcomes.push(final_outcome(receipts, credited[at]) else open_outcome(submission, disputed))
@@ -135,12 +138,6 @@ pub fn settle(submissions: [Submission], receipts: [Receipt]) -> Ledger {
 
 fn credit(fits: [Fit], submission_count: Size) -> List<List<Size>> {
   claim result.size == submission_count
-  claim every at, own in result {
-    every receipt: Size {
-      own.has(receipt) == (receipt < fits.size and fits[receipt] == :only(at))
-    }
-  }
-
   claim every at, own in result {
     every receipt: Size {
       own.count(each => each == receipt) == Int(fits.get(receipt) == :only(at))
