@@ -17,10 +17,10 @@
    its customer's entries fit it, and a customer's totals agree with its statement.
 10. Giving a session twice never raises a bill. README.md's limits have the one known exception, a
     log with no bind that's joined to itself.
-11. Segments of two texts are never mixed into a `delivered` line, beyond README.md's limits.
+11. Segments of two texts are never mixed into a `delivered` line, beyond README.md's limits. That
+    comes ahead of leaving other texts' lines alone.
 12. Texts that have no segment's words in common, and are sent one after another in sendings (see
-    below), get the lines that they'd get if each had its own reference. Where this clashes with
-    rule 11, that one comes first.
+    below), get the lines that they'd get if each had its own reference.
 
 ## Other rules
 "First", "next" and "last" go by the files' order on the command line, and then by position. Words
@@ -98,13 +98,14 @@ steps, and the examples are in the notation of README.md's limits.
    - A text could be made of others' segments, since any accepted one may be sent again
      (`A1 A2 B1 B2 A1 B2`). That includes an opening that's repeated, followed by the rest of a
      sending that stopped just before it or on another connection (`A1 A2 B1# A1 B2`).
-   - A segment could be one text's retry, or else part of a text with other words (`A1 T2# B1 T2`).
+   - A segment could be one text's retry, or else part of a text with other words (`A1 T2# B1 T2`,
+     where T2 is an ending that both texts have).
 3. *Sendings join their retries.* One that wasn't accepted in full, even with its own retries, joins
    the next whole sending of the same words in its file, or else the first in another file. An
    `ambiguous` reply isn't an acceptance. The sending that it joins may join another in its turn. If
    that leads back to where it began, they all join the first that was accepted in full, if there is
-   one. Every other sending is a text by itself, with its own status. That goes for two that were
-   each accepted in full (`A1 A2 A1 A2`), and for two that stop and find no whole one
+   one. Sendings that aren't joined are separate texts, each with its own status. That goes for two
+   that were each accepted in full (`A1 A2 A1 A2`), and for two that stop and find no whole one
    (`A1 A2# A1 A2#`, of three segments).
 
 **Problems**
@@ -123,7 +124,8 @@ steps, and the examples are in the notation of README.md's limits.
   send in its file with the same carrier, sender, recipient and words, or else the first in another
   file. Those that find none make one line together. Two accepted ones are never joined. The status
   follows the rule for a segment that's sent more than once.
-- A one-part send that's `ambiguous` wasn't refused or accepted, so it has its own `unresolved` line.
+- A one-part send that's `ambiguous` wasn't refused or accepted, so it has its own `unresolved`
+  line.
 - A segment arrived at the earliest valid `done date:` of the successful receipts of all its
   attempts. That's YYMMDDhhmm in 2000 to 2099, as the carrier wrote it, with no change of time zone.
   Seconds may follow, and are dropped, but have to be 00 to 59. One after `text:` isn't read.

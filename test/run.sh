@@ -13,7 +13,7 @@ expect_exit() {
   test "$code" = "$expected" || { echo "$*: exited with $code: $(cat err)"; exit 1; }
 }
 
-# This is README.md's example.
+# This is README.md's report.
 expect_exit 0 --profiles carriers.json --carrier mtn sent.smpp received.smpp
 diff report.txt out
 
@@ -39,6 +39,9 @@ if [ -w /dev/full ]; then
 fi
 
 billing="-p carriers.json --customers customers.json -c mtn sent.smpp received.smpp"
+expect_exit 0 $billing
+diff totals.csv out
+
 expect_exit 0 $billing --save statements/january --statement acme
 diff statement.csv out
 diff statement.csv statements/january/acme.csv
